@@ -1,0 +1,33 @@
+// Pictures and plans that several modules' tests share.
+import ./growth { Plan }
+import ./ring
+import ./strip { Strip }
+
+// Rows are written top first, as they're drawn, with # for pigment.
+pub fn sketch(lines: [Str]) -> Strip {
+  Strip { width: lines[0].size, rows: lines.map(line => line.bytes.map(c => c == '#')).reversed() }
+}
+
+// Waves of activity travel round this ring, and leave diagonal stripes.
+pub const waves = Plan {
+  width: 96,
+  height: 40,
+  seed: 1,
+  warm_up: 100,
+  threshold: 500,
+  inverted: false,
+  cells: ring.Settings {
+    urge: 1140,
+    excitation: 235,
+    excitation_reach: 1,
+    lean: 100,
+    inhibition: 451,
+    inhibition_reach: 15,
+    drag: 391,
+    drag_reach: 3,
+    tiring: 500,
+    recovery: 1200,
+    stamina: 1000,
+    collapse_reach: 0,
+  },
+}
