@@ -1,5 +1,7 @@
 // Pictures and plans that several modules' tests share.
+import colors
 import ./growth { Plan }
+import ./ppm { Palette }
 import ./ring
 import ./strip { Strip }
 
@@ -31,3 +33,5 @@ pub const waves = Plan {
     collapse_reach: 0,
   },
 }
+
+pub const ink_on_paper = Palette { pigment: colors.rgb(0, 0, 0), ground: colors.rgb(255, 255, 255) }
