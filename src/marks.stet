@@ -1,0 +1,79 @@
+// Finds the connected marks in a strip, both dark and pale. Pixels are connected if they share an
+// edge, and the last column shares one with the first.
+import ./strip { Strip }
+
+// A mark's part of one row. It lies in `left..right`, and has fewer pixels than that if it has
+// gaps. Columns aren't wrapped, so a mark that crosses the join keeps its shape.
+pub data Span { left: Int, right: Int, pixels: Int }
+
+// There's a span for each row, from `bottom` up.
+pub data Mark { is_dark: Bool, bottom: Int, spans: List<Span> }
+
+pub fn Mark.area(self) -> Int { @spans.sum(span => span.pixels) }
+pub fn Mark.height(self) -> Int { @spans.size }
+
+// Whether the strip's top or bottom may have cut off part of the mark.
+pub fn Mark.is_clipped(self, strip_height: Int) -> Bool {
+  @bottom == 0 or @bottom + @height() == strip_height
+}
+
+fn Mark.add_run(edit self, y: Int, left: Int, right: Int) {
+  if y == @bottom + @height() { @spans.push(Span { left, right, pixels: 0 }) }
+
+  edit span = @spans[y - @bottom]
+  span.left = min(span.left, left)
+  span.right = max(span.right, right)
+  span.pixels += right - left
+}
+
+// The tone of each pixel that isn't in a mark yet.
+type Unclaimed { width: strip.Side, tones: List<Bool?> }
+
+fn Unclaimed.index(self, x: Int, y: Int) -> Int {
+  y * @width + if 0 <= x < @width { x } else { x.floor_mod(@width) }
+}
+
+fn Unclaimed.take_pixel(edit self, x: Int, y: Int, is_dark: Bool) -> Bool {
+  edit tone = @tones[@index(x, y)]
+  if tone != is_dark { return false }
+  tone = none
+  true
+}
+
+// Takes the whole mark whose lowest row has the pixel at (x, bottom).
+fn Unclaimed.take_mark(edit self, x: Int, bottom: Int, is_dark: Bool) -> Mark {
+  height = @tones.size / @width
+  var mark = Mark { is_dark, bottom, spans: [] }
+  var to_search: List<(Int, Int, Int)> = [(bottom, x, x + 1)]
+  while to_search.pop() is some((y, start, end)) {
+    for column in start..end {
+      if not @take_pixel(column, y, is_dark) { continue }
+
+      var left = column, right = column + 1
+      while @take_pixel(left - 1, y, is_dark) { left -= 1 }
+      while @take_pixel(right, y, is_dark) { right += 1 }
+      mark.add_run(y, left, right)
+      if y > bottom { to_search.push((y - 1, left, right)) }
+      if y + 1 < height { to_search.push((y + 1, left, right)) }
+    }
+  }
+
+  mark
+}
+
+pub fn find(picture: Strip) -> List<Mark> {
+  var unclaimed = Unclaimed { width: picture.width, tones: [] }
+  for row in picture.rows {
+    for pixel in row { unclaimed.tones.push(pixel) }
+  }
+
+  var found = List<Mark>()
+  for y in 0..picture.height() {
+    for x in 0..picture.width {
+      is_dark = unclaimed.tones[unclaimed.index(x, y)] else continue
+      found.push(unclaimed.take_mark(x, y, is_dark))
+    }
+  }
+
+  found
+}
