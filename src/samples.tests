@@ -3,7 +3,7 @@ import colors
 import ./growth { Plan }
 import ./ppm { Palette }
 import ./ring
-import ./strip { Strip }
+import ./strip { Side, Strip }
 
 // Rows are written top first, as they're drawn, with # for pigment.
 pub fn sketch(lines: [Str]) -> Strip {
@@ -35,3 +35,8 @@ pub const waves = Plan {
 }
 
 pub const ink_on_paper = Palette { pigment: colors.rgb(0, 0, 0), ground: colors.rgb(255, 255, 255) }
+
+// Here y counts up from the bottom.
+pub fn draw(width: Side, height: Side, is_dark: fn(Int, Int) -> Bool) -> Strip {
+  Strip { width, rows: List.filled_by(height, y => List.filled_by(width, x => is_dark(x, y))) }
+}
