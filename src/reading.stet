@@ -1,0 +1,106 @@
+// Measures a finished strip and labels its texture. It sees only the pixels, and knows nothing of
+// the settings that grew them or of what the designer asked for.
+import ./marks
+import ./shapes { Shape, Texture }
+import ./strip { Strip }
+
+// Describes the strip's main marks: those of the shape and tone that account for it best. Their
+// fit, size and angle are means by area, so specks hardly count.
+pub data Reading {
+  likeness: Texture,
+  is_dark: Bool,
+  count: Int,
+  share: F64,  // How much of their tone's area they make up, from 0 to 1.
+  fit: F64,
+  size: F64,
+  angle: F64,
+  darkness: F64,    // The percentage of the whole strip that has pigment.
+  patchiness: F64,  // 0 if pigment is spread evenly, and about 1 if half the strip has no marks.
+}
+
+const min_count = 3
+const min_share = 0.6
+const min_fit = 0.86  // A square fits a dot by about 0.83.
+
+// A faint likeness can guide a search, but it doesn't earn the label.
+pub fn Reading.label(self) -> Texture? {
+  if @share >= min_share and @fit >= min_fit { @likeness } else { none }
+}
+
+pub fn Reading.describe(self) -> Text {
+  darkness = "{@darkness.to_fixed(0)}% dark"
+  texture = @label() else return "no clear texture, {darkness}"
+  tone = if @is_dark { "dark" } else { "pale" }
+  slope = if texture == :dots { "" } else { ", sloping {@angle.to_fixed(0)} degrees" }
+  "{@count} {tone} {texture.name}, {@size.to_fixed(0)} px across{slope}, {darkness}"
+}
+
+data Sighting { is_dark: Bool, is_clipped: Bool, area: F64, shape: Shape? }
+
+// A small mark that the strip's edge has cut can't be judged, so it doesn't count against a
+// texture.
+fn Sighting.is_offcut(self, usual_area: F64) -> Bool {
+  @is_clipped and @shape is none and @area <= 2.0 * usual_area
+}
+
+// Compares the pigment in eight patches, four across and two up.
+fn patchiness(picture: Strip) -> F64 {
+  var inked = [0; 8]
+  for y, row in picture.rows {
+    for quarter in 0..4 {
+      part = row[row.size * quarter / 4..row.size * (quarter + 1) / 4]
+      inked[2 * y / picture.height() * 4 + quarter] += part.count(pixel => pixel)
+    }
+  }
+
+  total = inked.sum()
+  inked.sum(patch => F64((8 * patch - total).abs())) / F64(8 * min(total, picture.area() - total))
+}
+
+fn read_as(likeness: Texture, is_dark: Bool, sightings: [Sighting], picture: Strip) -> Reading? {
+  in_tone = sightings.filter(seen => seen.is_dark == is_dark)
+  var alike = List<(F64, Shape)>()
+  for seen in in_tone {
+    if seen.shape is some(shape) and shape.texture == likeness { alike.push((seen.area, shape)) }
+  }
+
+  if alike.size < min_count { return none }
+
+  area = alike.sum(((weight, _)) => weight)
+  offcuts = in_tone.filter(seen => seen.is_offcut(area / F64(alike.size))).sum(seen => seen.area)
+  Reading {
+    likeness,
+    is_dark,
+    count: alike.size,
+    // A strip that's mostly offcuts can't be labeled by the few marks that are left.
+    share: area / (in_tone.sum(seen => seen.area) - min(offcuts, area)),
+    fit: alike.sum(((weight, shape)) => weight * shape.fit) / area,
+    size: alike.sum(((weight, shape)) => weight * shape.size) / area,
+    angle: alike.sum(((weight, shape)) => weight * shape.angle) / area,
+    darkness: 100.0 * F64(picture.inked_area()) / F64(picture.area()),
+    patchiness: patchiness(picture),
+  }
+}
+
+// Pale stripes aren't listed, since they're just the gaps between dark ones.
+const kinds: [(Texture, Bool); 5] = [
+  (:tents, true),
+  (:tents, false),
+  (:stripes, true),
+  (:dots, true),
+  (:dots, false),
+]
+
+// Returns none if the strip isn't even faintly like any texture.
+pub fn measure(picture: Strip) -> Reading? {
+  sightings = marks.find(picture).map(mark => Sighting {
+    is_dark: mark.is_dark,
+    is_clipped: mark.is_clipped(picture.height()),
+    area: F64(mark.area()),
+    shape: shapes.recognize(mark, picture.height()),
+  })
+
+  kinds
+    .filter_map(((likeness, is_dark)) => read_as(likeness, is_dark, sightings, picture))
+    .max_by(found => found.share * found.fit)
+}
