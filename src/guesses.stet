@@ -1,0 +1,136 @@
+// Proposes plans for a search to try. A guess promises nothing, and most grow something other than
+// what was asked for. These ranges are just where trials found each texture most often.
+import random { Rng }
+import ./growth { Plan }
+import ./request { Request }
+import ./ring { Settings }
+import ./shapes { Texture }
+
+const base_size = 24  // The size of mark that `base_settings` aims at.
+
+// Small values come up more often than large ones.
+fn low_between(edit rng: Rng, low: Int, high: Int) -> Int {
+  rng.between(low, rng.between(low, high))
+}
+
+fn base_settings(texture: Texture, edit rng: Rng) -> Settings {
+  match texture {
+    // Activity spreads steadily from cell to cell, and collapses all at once.
+    :tents => Settings {
+      urge: rng.between(-500, 500),
+      excitation: rng.between(450, 900),
+      excitation_reach: 1,
+      lean: 0,
+      inhibition: low_between(edit rng, 5, 150),
+      inhibition_reach: rng.between(10, 50),
+      drag: low_between(edit rng, 40, 350),
+      drag_reach: low_between(edit rng, 0, 24),
+      tiring: low_between(edit rng, 80, 900),
+      recovery: rng.between(200, 1100),
+      stamina: rng.between(250, 800),
+      collapse_reach: rng.between(6, 16),
+    }
+    // Inhibition keeps bands of activity apart, and fatigue keeps them moving.
+    :stripes => Settings {
+      urge: rng.between(0, 1500),
+      excitation: rng.between(160, 500),
+      excitation_reach: low_between(edit rng, 1, 8),
+      lean: rng.between(-100, 100),
+      inhibition: rng.between(150, 500),
+      inhibition_reach: rng.between(30, 90),
+      drag: low_between(edit rng, 50, 900),
+      drag_reach: low_between(edit rng, 0, 24),
+      tiring: low_between(edit rng, 60, 800),
+      recovery: low_between(edit rng, 100, 900),
+      stamina: 1000,
+      collapse_reach: 0,
+    }
+    // Patches swell slowly, and wear out both themselves and the cells around them.
+    :dots => Settings {
+      urge: rng.between(800, 3000),
+      excitation: rng.between(140, 300),
+      excitation_reach: rng.between(5, 15),
+      lean: 0,
+      inhibition: rng.between(10, 350),
+      inhibition_reach: rng.between(20, 70),
+      drag: rng.between(500, 2200),
+      drag_reach: rng.between(16, 40),
+      tiring: low_between(edit rng, 60, 400),
+      recovery: low_between(edit rng, 100, 500),
+      stamina: 1000,
+      collapse_reach: 0,
+    }
+  }
+}
+
+fn scaled_reach(reach: ring.Reach, percent: Int) -> ring.Reach {
+  min((reach * percent + 50) / 100, ring.max_reach)
+}
+
+// Longer reaches widen the marks, and slower rates make them taller.
+fn enlarged(cells: Settings, percent: Int) -> Settings {
+  require percent > 0
+
+  Settings {
+    ..cells,
+    excitation_reach: max(scaled_reach(cells.excitation_reach, percent), 1),
+    inhibition_reach: scaled_reach(cells.inhibition_reach, percent),
+    drag_reach: scaled_reach(cells.drag_reach, percent),
+    collapse_reach: scaled_reach(cells.collapse_reach, percent),
+    tiring: min(cells.tiring * 100 / percent, ring.full_rate),
+    recovery: min(cells.recovery * 100 / percent, ring.full_rate),
+  }
+}
+
+pub fn fresh(wanted: Request, edit rng: Rng) -> Plan {
+  var cells = enlarged(base_settings(wanted.texture, edit rng), 100 * wanted.size / base_size)
+
+  // For tents this reach sets the slope of the sides, which shouldn't change with their size.
+  if wanted.texture == :tents { cells.excitation_reach = 1 }
+
+  Plan {
+    width: wanted.width,
+    height: wanted.height,
+    seed: u32.wrap(rng.next()),
+    warm_up: u16(rng.between(3 * wanted.size, 8 * wanted.size)),
+    threshold: rng.between(100, 600),
+    inverted: rng.below(2) == 0,
+    cells,
+  }
+}
+
+// Moves a value by up to about a quarter, and stops at the ends of its range.
+fn nudged(value: Int, low: Int, high: Int, edit rng: Rng) -> Int {
+  most = value.abs() / 4 + 1
+  (value + rng.between(-most, most)).clamp(low, high)
+}
+
+fn nudge_one_setting(edit cells: Settings, edit rng: Rng) {
+  match rng.below(12) {
+    0 => cells.urge = nudged(cells.urge, -5000, 5000, edit rng)
+    1 => cells.excitation = nudged(cells.excitation, 0, ring.max_weight, edit rng)
+    2 => cells.excitation_reach = nudged(cells.excitation_reach, 1, ring.max_reach, edit rng)
+    3 => cells.lean = nudged(cells.lean, -100, 100, edit rng)
+    4 => cells.inhibition = nudged(cells.inhibition, 0, ring.max_weight, edit rng)
+    5 => cells.inhibition_reach = nudged(cells.inhibition_reach, 0, ring.max_reach, edit rng)
+    6 => cells.drag = nudged(cells.drag, 0, ring.max_weight, edit rng)
+    7 => cells.drag_reach = nudged(cells.drag_reach, 0, ring.max_reach, edit rng)
+    8 => cells.tiring = nudged(cells.tiring, 0, ring.full_rate, edit rng)
+    9 => cells.recovery = nudged(cells.recovery, 0, ring.full_rate, edit rng)
+    10 => cells.stamina = nudged(cells.stamina, 0, 1000, edit rng)
+    else => cells.collapse_reach = nudged(cells.collapse_reach, 0, ring.max_reach, edit rng)
+  }
+}
+
+// Returns a plan that's a little different.
+pub fn varied(original: Plan, edit rng: Rng) -> Plan {
+  var plan = original
+  match rng.below(10) {
+    0 => plan.seed = u32.wrap(rng.next())
+    1 => plan.threshold = rng.between(1, ring.full_activity)
+    2 | 3 => plan.cells = enlarged(plan.cells, rng.between(80, 125))
+    else => for _ in 0..rng.between(1, 4) { nudge_one_setting(edit plan.cells, edit rng) }
+  }
+
+  plan
+}

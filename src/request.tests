@@ -1,0 +1,22 @@
+const wanted = Request { texture: :dots, size: 20, darkness: 30, width: 600, height: 160 }
+
+const perfect = Reading {
+  likeness: :dots,
+  is_dark: true,
+  count: 90,
+  share: 1.0,
+  fit: 1.0,
+  size: 20.0,
+  angle: 90.0,
+  darkness: 30.0,
+  patchiness: 0.0,
+}
+
+test "each way of missing adds to the distance" {
+  expect wanted.distance(perfect) == 0
+  expect wanted.distance(Reading { ..perfect, size: each(22.0, 20.0 / 1.1) }) == 100
+  expect wanted.distance(Reading { ..perfect, darkness: each(26.0, 34.0) }) == 100
+  expect wanted.distance(Reading { ..perfect, share: 0.7 }) > 0
+  expect wanted.distance(Reading { ..perfect, fit: 0.8 }) > 0
+  expect wanted.distance(Reading { ..perfect, patchiness: 0.5 }) > 0
+}
