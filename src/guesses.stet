@@ -51,12 +51,12 @@ fn base_settings(texture: Texture, edit rng: Rng) -> Settings {
       excitation: rng.between(140, 300),
       excitation_reach: rng.between(5, 15),
       lean: 0,
-      inhibition: rng.between(10, 350),
-      inhibition_reach: rng.between(20, 70),
-      drag: rng.between(500, 2200),
-      drag_reach: rng.between(16, 40),
-      tiring: low_between(edit rng, 60, 400),
-      recovery: low_between(edit rng, 100, 500),
+      inhibition: rng.between(100, 300),
+      inhibition_reach: rng.between(32, 62),
+      drag: rng.between(700, 2100),
+      drag_reach: rng.between(19, 32),
+      tiring: rng.between(60, 250),
+      recovery: rng.between(150, 450),
       stamina: 1000,
       collapse_reach: 0,
     }
@@ -88,13 +88,15 @@ pub fn fresh(wanted: Request, edit rng: Rng) -> Plan {
   // For tents this reach sets the slope of the sides, which shouldn't change with their size.
   if wanted.texture == :tents { cells.excitation_reach = 1 }
 
+  wants_pale_marks = wanted.darkness > rng.between(35, 64)
   Plan {
     width: wanted.width,
     height: wanted.height,
     seed: u32.wrap(rng.next()),
     warm_up: u16(rng.between(3 * wanted.size, 8 * wanted.size)),
-    threshold: rng.between(100, 600),
-    inverted: rng.below(2) == 0,
+    threshold: low_between(edit rng, 1, 700),
+    // Tents are usually the resting cells, and other marks the active ones.
+    inverted: wants_pale_marks != (wanted.texture == :tents),
     cells,
   }
 }

@@ -1,0 +1,19 @@
+// A run that survived: its plan, the picture that grew from it, and what that picture measures.
+import ./growth { Plan }
+import ./reading { Reading }
+import ./strip { Strip }
+
+pub type Border {
+  pub readonly plan: Plan,
+  pub readonly picture: Strip,
+  pub readonly measured: Reading,
+}
+
+// Returns none if the run goes blank or solid, or is nothing like any texture.
+pub fn grow(plan: Plan) -> Border? {
+  picture = plan.grow()
+  if picture.dud() is not none { return none }
+
+  measured = try reading.measure(picture)
+  Border { plan, picture, measured }
+}

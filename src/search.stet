@@ -1,0 +1,51 @@
+// Looks for the borders that are closest to a request. Each attempt refines a guess of its own and
+// offers one border, so the results aren't small variations on each other.
+import parallel
+import random
+import ./border { Border }
+import ./guesses
+import ./request { Request }
+
+pub type Count = Int where 1 <= it <= 100_000
+
+pub data Effort { seed: u64, attempts: Count, runs: Count }
+
+// How many of an attempt's runs are fresh guesses, before it starts to refine the best of them.
+const scouting_runs = 40
+
+fn is_match(found: Border, wanted: Request) -> Bool { found.measured.label() == wanted.texture }
+
+// Lower is better, and a border that has earned the label beats any that only has a likeness.
+fn rank(found: Border, wanted: Request) -> (Bool, Int) {
+  (not is_match(found, wanted), wanted.distance(found.measured))
+}
+
+fn attempt(wanted: Request, effort: Effort, number: Int) -> Border? {
+  var rng = random.stream(effort.seed, number), best: Border? = none
+  for run in 0..effort.runs {
+    plan = match best {
+      some(leader) if run >= scouting_runs => guesses.varied(leader.plan, edit rng)
+      else => guesses.fresh(wanted, edit rng)
+    }
+
+    found = border.grow(plan) else continue
+    if found.measured.likeness != wanted.texture { continue }
+    if best is some(leader) and rank(leader, wanted) < rank(found, wanted) { continue }
+    best = found
+  }
+
+  best
+}
+
+// Returns up to `keep` matches, closest first.
+fn closest(offered: [Border], wanted: Request, keep: Count) -> List<Border> {
+  var matches = offered.filter(found => is_match(found, wanted))
+  matches.sort_by(found => wanted.distance(found.measured))
+  matches.truncate(keep)
+  matches
+}
+
+pub fn find(wanted: Request, effort: Effort, keep: Count) -> List<Border> {
+  outcomes = parallel.filled_by(effort.attempts, number => attempt(wanted, effort, number))
+  closest(outcomes.filter_map(outcome => outcome), wanted, keep)
+}

@@ -1,0 +1,43 @@
+import ./reading
+import ./shapes { Texture }
+
+const quick = Effort { seed: 1, attempts: 3, runs: 80 }
+
+fn small(texture: Texture) -> Request {
+  Request { texture, size: 8, darkness: 35, width: 80, height: 36 }
+}
+
+fn distances(wanted: Request, effort: Effort, keep: Count) -> List<Int> {
+  find(wanted, effort, keep).map(found => wanted.distance(found.measured))
+}
+
+test "each texture is found, near the size and darkness that were asked for" {
+  wanted = small(each(Texture.all))
+  [best] = find(wanted, quick, 1) else panic("expected one border")
+  measured = reading.measure(best.plan.grow()) else panic("expected a reading")
+  expect measured.label() == wanted.texture
+  expect 7.0 <= measured.size <= 9.0
+  expect 28.0 <= measured.darkness <= 42.0
+}
+
+test "the closest come first, and keeping fewer drops the furthest" {
+  all_three = distances(small(:stripes), quick, 9)
+  expect all_three.size == 3 and all_three.is_sorted()
+  expect distances(small(:stripes), quick, 2) == all_three[..2]
+}
+
+test "an attempt never lets go of its closest match" {
+  by_runs = [30, 40, 50, 60, 120].flat_map(
+    runs => distances(small(:stripes), Effort { ..quick, attempts: 1, runs }, 1)
+  )
+  expect by_runs.size == 5 and by_runs.reversed().is_sorted()
+  expect by_runs[4] < by_runs[0]
+}
+
+test "a strip that's too small for any mark has no matches" {
+  expect find(
+    Request { ..small(each(Texture.all)), width: each(1, 2), height: each(1, 5) },
+    quick,
+    1,
+  ).is_empty()
+}
