@@ -1,19 +1,52 @@
 // The command line, and all reading and writing of files.
 import cli
+import colors
+import crc
 import io
 import system
-import ./ppm
-import ./recipe
+import ./border { Border }
+import ./ppm { Palette }
+import ./recipe { Recipe }
+import ./request { Request }
+import ./search
+import ./shapes { Texture }
+import ./strip { Side }
 
 // Grows seashell markings into border strips that repeat from side to side.
 type Command =
+  | find(Find)                    // search for borders, and save the closest with their recipes
   | grow(recipe: cli.File, Grow)  // make a picture again from its recipe
+
+data Find {
+  texture: Texture,  // tents, stripes or dots
+  out: cli.File,  // the folder to save them in
+  size: request.MarkSize = 24,  // pixels across one mark
+  darkness: request.Darkness = 35,  // how much of the strip has pigment
+  width: Side = 600,  // pixels in one repeat
+  height: Side = 160,  // rows to grow
+  pigment: ppm.Dye = colors.rgb(0x64, 0x30, 0x1c),  // the color of the pigment
+  ground: ppm.Dye = colors.rgb(0xf6, 0xea, 0xd2),  // the color of the bare shell
+  keep: search.Count = 3,  // the most borders to save
+  seed: u64 = 1,  // another seed finds other borders
+  attempts: search.Count = 16,  // separate searches, which offer one border each
+  runs: search.Count = 300,  // settings to try in each attempt
+} where pigment != ground, "--pigment and --ground are the same color"
 
 data Grow {
   out: cli.FileOrDash,  // the PPM file to write, or - for standard output
 }
 
 Command is cli.Cli
+
+Find is cli.Cli {
+  texture as "TEXTURE",
+  out as "-o --out FOLDER",
+  size as "--size PIXELS",
+  darkness as "--darkness PERCENT",
+  pigment as "--pigment COLOR",
+  ground as "--ground COLOR"
+}
+
 Grow is cli.Cli { out as "-o --out FILE" }
 
 table Problem | exit_code: u8 {
@@ -23,6 +56,37 @@ table Problem | exit_code: u8 {
 }
 
 type Failure { problem: Problem, message: Text }
+
+// Names come from the recipe's checksum, so that searches can share a folder. Returns the name.
+fn save(found: Border, palette: Palette, folder: Path) -> Text {
+  contents = Recipe { note: found.measured.describe(), palette, plan: found.plan }.encode()
+  name = "{found.measured.likeness.name}-{crc.crc32(0, contents).hex(8)}"
+  io.save("{folder}/{name}.json", contents)  // This goes first, since it can remake the picture.
+  io.save("{folder}/{name}.ppm", ppm.encode(found.picture, palette))
+  name
+}
+
+fn find(options: Find) {
+  Find { texture, size, darkness, width, height, pigment, ground, keep, seed, attempts, runs, .. } =
+    options
+  io.make_folders(options.out.path())  // A bad folder is reported before the long wait.
+
+  wanted = Request { texture, size, darkness, width, height }
+  borders = search.find(wanted, search.Effort { seed, attempts, runs }, keep)
+  if borders.is_empty() {
+    advice = "Try another --size, a larger --width and --height, or more --attempts."
+    fail Failure { problem: :no_border, message: "no run grew {texture.name}. {advice}" }
+  }
+
+  for found in borders {
+    name = save(found, Palette { pigment, ground }, options.out.path())
+    Console.print("{name}.ppm: {found.measured.describe()}")
+  }
+
+  if borders.size < keep {
+    io.print_error("seashell: found only {borders.size} of {keep}. Try more --attempts.")
+  }
+}
 
 fn grow(file: cli.File, options: Grow) {
   saved = recipe.decode(io.read(file.path())) catch e {
@@ -34,12 +98,19 @@ fn grow(file: cli.File, options: Grow) {
     fail Failure { problem: :no_border, message: "this recipe's run goes {dud.name}" }
   }
 
-  {
-    if options.out.path() is some(out) and io.is_same_file(file.path(), out) {
-      fail Failure { problem: :bad_input, message: "--out would overwrite the recipe" }
-    }
+  if options.out.path() is some(out) and io.is_same_file(file.path(), out) {
+    fail Failure { problem: :bad_input, message: "--out would overwrite the recipe" }
+  }
 
-    io.save_or_print(options.out.path(), add => add(ppm.encode(picture, saved.palette)))
+  io.save_or_print(options.out.path(), add => add(ppm.encode(picture, saved.palette)))
+}
+
+fn run(command: Command) {
+  {
+    match command {
+      :find(options) => find(options)
+      :grow(file, options) => grow(file, options)
+    }
   } catch io.Error(e) {
     fail Failure { problem: :lost_output, message: "can't write: {e}" }
   }
@@ -47,11 +118,7 @@ fn grow(file: cli.File, options: Grow) {
 
 fn main() -> u8 {
   command = cli.read<Command>("seashell") catch e { return cli.report(e) }
-  {
-    match command {
-      :grow(file, options) => grow(file, options)
-    }
-  } catch e {
+  run(command) catch e {
     return io.report(e.problem.exit_code, "seashell: {system.unquoted_line(e.message)}")
   }
 

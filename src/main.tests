@@ -1,10 +1,10 @@
 // These tests run the real main on a simulated machine.
-import server/scenarios { CommandResult, read_file, read_file_bytes, run_command, write_file }
+import server/scenarios {
+  CommandResult, check_concurrent, read_file, read_file_bytes, run_command, write_file,
+}
 import ./samples { ink_on_paper, waves }
 
-fn waves_recipe() -> Text {
-  recipe.Recipe { palette: ink_on_paper, plan: waves }.encode()
-}
+fn waves_recipe() -> Text { Recipe { palette: ink_on_paper, plan: waves }.encode() }
 
 fn with_tool(scene: fn()) {
   scenarios.run(main, autostart: false, files: [("waves.json", waves_recipe())], scene)
@@ -53,4 +53,60 @@ test "grow keeps its recipe, and reports a picture that it can't write" with sce
     expect read_file("waves.json") == waves_recipe()
     expect run_command("grow waves.json -o missing/out.ppm").exit_code == 3
   })
+}
+
+const small_search = "find stripes -o out --size 6 --width 60 --height 24 --attempts 1 --runs 20"
+
+fn saved_name(result: CommandResult) -> Text { result.stdout.cut('.').0 }
+
+test "find saves a picture, and a recipe that grows it again" with scenarios {
+  with_tool(() => {
+    found = run_command("{small_search} --keep 1 --pigment #102040")
+    expect found.exit_code == 0 and found.stderr == ""
+    expect run_command("grow out/{saved_name(found)}.json -o again.ppm") == CommandResult {}
+    expect read_file_bytes("again.ppm") == read_file_bytes("out/{saved_name(found)}.ppm")
+  })
+}
+
+test "find repeats itself for one seed, and keeps the borders of another" with scenarios {
+  with_tool(() => {
+    first = run_command(small_search)
+    expect run_command(small_search) == first
+    picture = read_file_bytes("out/{saved_name(first)}.ppm") else panic("it wasn't saved")
+    second = run_command("{small_search} --seed 2")
+    expect second.exit_code == 0 and saved_name(second) != saved_name(first)
+    expect read_file_bytes("out/{saved_name(first)}.ppm") == picture
+  })
+}
+
+test "find says when it comes up short" with scenarios {
+  with_tool(() => {
+    expect run_command(small_search).stderr == "seashell: found only 1 of 3. Try more --attempts.\n"
+    expect run_command("find dots -o out --width 5 --height 5 --runs 2") == refusal(
+      1,
+      "no run grew dots. Try another --size, a larger --width and --height, or more --attempts.",
+    )
+  })
+}
+
+test "find refuses a request that makes no sense, or a folder that it can't use" with scenarios {
+  with_tool(() => {
+    for arguments in [
+      "plaid",
+      "dots --darkness 100",
+      "dots --size 0",
+      "dots --keep 0",
+      "dots --ground #64301c",
+      "dots --pigment #00000080",
+    ] {
+      expect run_command("find {arguments} -o out").exit_code == 2
+    }
+
+    expect run_command("find dots -o waves.json").exit_code == 3
+  })
+}
+
+test "two searches can share a folder at the same time" with scenarios {
+  set_time_limit(120s)
+  with_tool(() => check_concurrent(small_search, "{small_search} --seed {each(1, 2)}"))
 }
