@@ -30,20 +30,21 @@ fn base_settings(texture: Texture, edit rng: Rng) -> Settings {
       stamina: rng.between(250, 800),
       collapse_reach: rng.between(6, 16),
     }
-    // Inhibition keeps bands of activity apart, and fatigue keeps them moving.
+    // Inhibition keeps bands of activity apart, and fatigue keeps them moving. If their trailing
+    // cells collapse, they get a toothed edge.
     :stripes => Settings {
-      urge: rng.between(0, 1500),
-      excitation: rng.between(160, 500),
-      excitation_reach: low_between(edit rng, 1, 8),
+      urge: rng.between(-300, 800),
+      excitation: rng.between(250, 700),
+      excitation_reach: low_between(edit rng, 1, 3),
       lean: rng.between(-100, 100),
-      inhibition: rng.between(150, 500),
+      inhibition: rng.between(20, 300),
       inhibition_reach: rng.between(30, 90),
-      drag: low_between(edit rng, 50, 900),
+      drag: low_between(edit rng, 20, 300),
       drag_reach: low_between(edit rng, 0, 24),
       tiring: low_between(edit rng, 60, 800),
       recovery: low_between(edit rng, 100, 900),
-      stamina: 1000,
-      collapse_reach: 0,
+      stamina: rng.between(200, 900),
+      collapse_reach: rng.between(8, 20),
     }
     // Patches swell slowly, and wear out both themselves and the cells around them.
     :dots => Settings {
@@ -87,6 +88,7 @@ pub fn fresh(wanted: Request, edit rng: Rng) -> Plan {
 
   // For tents this reach sets the slope of the sides, which shouldn't change with their size.
   if wanted.texture == :tents { cells.excitation_reach = 1 }
+  if wanted.straight { cells.stamina = 1000 }
 
   wants_pale_marks = wanted.darkness > rng.between(35, 64)
   Plan {

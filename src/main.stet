@@ -22,6 +22,7 @@ data Find {
   out: cli.File,  // the folder to save them in
   size: request.MarkSize = 24,  // pixels across one mark
   darkness: request.Darkness = 35,  // how much of the strip has pigment
+  straight: Bool,  // give stripes straight edges, without teeth
   width: Side = 600,  // pixels in one repeat
   height: Side = 160,  // rows to grow
   pigment: ppm.Dye = colors.rgb(0x64, 0x30, 0x1c),  // the color of the pigment
@@ -30,7 +31,9 @@ data Find {
   seed: u64 = 1,  // another seed finds other borders
   attempts: search.Count = 16,  // separate searches, which offer one border each
   runs: search.Count = 300,  // settings to try in each attempt
-} where pigment != ground, "--pigment and --ground are the same color"
+}
+  where pigment != ground, "--pigment and --ground are the same color",
+    texture == :stripes or not straight, "--straight is only for stripes"
 
 data Grow {
   out: cli.FileOrDash,  // the PPM file to write, or - for standard output
@@ -71,7 +74,7 @@ fn find(options: Find) {
     options
   io.make_folders(options.out.path())  // A bad folder is reported before the long wait.
 
-  wanted = Request { texture, size, darkness, width, height }
+  wanted = Request { texture, size, darkness, width, height, straight: options.straight }
   borders = search.find(wanted, search.Effort { seed, attempts, runs }, keep)
   if borders.is_empty() {
     advice = "Try another --size, a larger --width and --height, or more --attempts."

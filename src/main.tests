@@ -55,7 +55,7 @@ test "grow keeps its recipe, and reports a picture that it can't write" with sce
   })
 }
 
-const small_search = "find stripes -o out --size 6 --width 60 --height 24 --attempts 1 --runs 20"
+const small_search = "find stripes -o out --size 6 --width 60 --height 24 --attempts 1 --runs 60"
 
 fn saved_name(result: CommandResult) -> Text { result.stdout.cut('.').0 }
 
@@ -93,6 +93,7 @@ test "find refuses a request that makes no sense, or a folder that it can't use"
   with_tool(() => {
     for arguments in [
       "plaid",
+      "dots --straight",
       "dots --darkness 100",
       "dots --size 0",
       "dots --keep 0",

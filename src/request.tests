@@ -20,3 +20,10 @@ test "each way of missing adds to the distance" {
   expect wanted.distance(Reading { ..perfect, fit: 0.8 }) > 0
   expect wanted.distance(Reading { ..perfect, patchiness: 0.5 }) > 0
 }
+
+test "toothed stripes are closer than ruled ones, unless straight ones were asked for" {
+  ruled = Reading { ..perfect, likeness: :stripes }
+  toothed = Reading { ..ruled, fit: 0.9 }
+  stripes = Request { ..wanted, texture: :stripes, straight: each(false, true) }
+  expect (stripes.distance(ruled) < stripes.distance(toothed)) == stripes.straight
+}
