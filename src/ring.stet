@@ -1,6 +1,7 @@
 // The ring of pigment cells along a shell's lip, and the rule that takes it from one row to the
 // next. Close neighbors switch a cell on. Distant ones switch it off, and so does fatigue, which
 // builds up while cells are active.
+part seamless
 
 pub const full_activity = 1000
 pub const full_fatigue = 1_000_000
@@ -55,6 +56,7 @@ fn Cell.emits(self, signal: Signal) -> Fatigue {
 // Positions go on round the ring in both directions.
 fn cell_at(ring: [Cell], position: Int) -> Cell {
   require ring.size > 0
+  claim result == wrapped(ring, position)
 
   // Most positions are in range, and testing for that is much faster than dividing.
   if 0 <= position < ring.size { ring[position] } else { ring[position.floor_mod(ring.size)] }
@@ -63,16 +65,25 @@ fn cell_at(ring: [Cell], position: Int) -> Cell {
 // The total signal within reach of cell 0.
 fn first_total(ring: [Cell], signal: Signal, reach: Reach) -> Int {
   require ring.size > 0
+  claim result == total_around(ring, signal, 0, reach)
 
   var total = 0
-  for position in -reach..reach + 1 { total += cell_at(ring, position).emits(signal) }
+  for position in -reach..reach + 1 {
+    invariant total == total_between(ring, signal, -reach, position)
+
+    total += cell_at(ring, position).emits(signal)
+  }
+
   total
 }
 
 // How the total signal within reach changes from the cell at `position` to the next one.
 inline fn change_in_total(ring: [Cell], signal: Signal, reach: Reach, position: Size) -> Int {
   require ring.size > 0
+  claim result
+    == total_around(ring, signal, position + 1, reach) - total_around(ring, signal, position, reach)
 
+  proof without_first(ring, signal, position - reach, position + reach + 1)
   cell_at(ring, position + reach + 1).emits(signal) - cell_at(ring, position - reach).emits(signal)
 }
 
@@ -106,6 +117,9 @@ fn Cell.next(self, around: Surroundings, settings: Settings, gains: Gains) -> Ce
 pub fn step(ring: [Cell], settings: Settings) -> List<Cell> {
   require ring.size > 0
   claim result.size == ring.size
+  claim every at in 0..ring.size {
+    result[at] == ring[at].next(surroundings(ring, settings, at), settings, settings.gains())
+  }
 
   gains = settings.gains()
   collapsing = Signal.collapse(settings.stamina)
@@ -116,6 +130,15 @@ pub fn step(ring: [Cell], settings: Settings) -> List<Cell> {
   var next = List<Cell>()
   next.reserve(ring.size)
   for at, cell in ring {
+    invariant excitation == total_around(ring, :activity, at, settings.excitation_reach)
+    invariant inhibition == total_around(ring, :activity, at, settings.inhibition_reach)
+    invariant drag == total_around(ring, :fatigue, at, settings.drag_reach)
+    invariant collapse == total_around(ring, collapsing, at, settings.collapse_reach)
+    invariant next.size == at
+    invariant every done in 0..at {
+      next[done] == ring[done].next(surroundings(ring, settings, done), settings, gains)
+    }
+
     tilt = cell_at(ring, at - settings.excitation_reach).activity
       - cell_at(ring, at + settings.excitation_reach).activity
     around = Surroundings { excitation, inhibition, drag, collapse, tilt }
