@@ -8,6 +8,9 @@ pub type Border {
   pub readonly picture: Strip,
   pub readonly measured: Reading,
 }
+  claim @picture == @plan.grow()
+  claim @picture.is_patterned()
+  claim reading.measure(@picture) is some(again) and identical(again, @measured)
 
 // Returns none if the run goes blank or solid, or is nothing like any texture.
 pub fn grow(plan: Plan) -> Border? {

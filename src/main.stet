@@ -11,6 +11,10 @@ import ./request { Request }
 import ./search
 import ./shapes { Texture }
 import ./strip { Side }
+import ./reading
+
+// No command makes a picture of a run that went blank or solid.
+claim before ppm.encode(picture, _) { picture.is_patterned() }
 
 // Grows seashell markings into border strips that repeat from side to side.
 type Command =
@@ -70,6 +74,8 @@ fn save(found: Border, palette: Palette, folder: Path) -> Text {
 }
 
 fn find(options: Find) {
+  claim before save(saved, _, _) { reading.measure(saved.picture)?.label() == options.texture }
+
   Find { texture, size, darkness, width, height, pigment, ground, keep, seed, attempts, runs, .. } =
     options
   io.make_folders(options.out.path())  // A bad folder is reported before the long wait.

@@ -39,6 +39,21 @@ fn attempt(wanted: Request, effort: Effort, number: Int) -> Border? {
 
 // Returns up to `keep` matches, closest first.
 fn closest(offered: [Border], wanted: Request, keep: Count) -> List<Border> {
+  claim result.size == min(keep, offered.count(found => is_match(found, wanted)))
+  claim every kept in result { is_match(kept, wanted) }
+  claim every at in 1..result.size {
+    wanted.distance(result[at - 1].measured) <= wanted.distance(result[at].measured)
+  }
+
+  // No match is dropped for one that's further off.
+  claim every found in offered {
+    if is_match(found, wanted) and not (any kept in result { identical(kept, found) }) {
+      every kept in result {
+        wanted.distance(kept.measured) <= wanted.distance(found.measured)
+      }
+    }
+  }
+
   var matches = offered.filter(found => is_match(found, wanted))
   matches.sort_by(found => wanted.distance(found.measured))
   matches.truncate(keep)
@@ -46,6 +61,8 @@ fn closest(offered: [Border], wanted: Request, keep: Count) -> List<Border> {
 }
 
 pub fn find(wanted: Request, effort: Effort, keep: Count) -> List<Border> {
+  claim every found in result { found.measured.label() == wanted.texture }
+
   outcomes = parallel.filled_by(effort.attempts, number => attempt(wanted, effort, number))
   closest(outcomes.filter_map(outcome => outcome), wanted, keep)
 }

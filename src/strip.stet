@@ -15,15 +15,39 @@ pub fn Strip.inked_area(self) -> Int { @rows.sum(row => row.count(pixel => pixel
 
 fn is_plain(row: [Bool]) -> Bool { not (row.has(true) and row.has(false)) }
 
+spec fn has_both_tones(row: [Bool]) -> Bool { row.has(true) and row.has(false) }
+
+// The pattern covers 5% to 95% of the strip, lasts to the final row, and never stops for a quarter
+// of the height.
+pub spec fn Strip.is_patterned(self) -> Bool {
+  inked = @rows.sum(row => row.count(pixel => pixel))
+  5 * @width * @rows.size <= 100 * inked <= 95 * @width * @rows.size
+    and has_both_tones(@rows[@rows.size - 1])
+    and every end in 1..=@rows.size { 4 * plain_rows_below(@rows, end) < @rows.size }
+}
+
+spec fn plain_rows_below(rows: [List<Bool>], end: Int) -> Int {
+  require 0 <= end <= rows.size
+  decreases end
+
+  if end == 0 or has_both_tones(rows[end - 1]) { 0 } else { 1 + plain_rows_below(rows, end - 1) }
+}
+
 // A few plain rows are allowed, since they can lie between rows of dots. The last row isn't one of
 // those: nothing after it would show that the pattern came back.
 pub fn Strip.dud(self) -> Dud? {
+  claim (result is none) == @is_patterned()
+
   inked = @inked_area()
   if inked * 20 < @area() { return :blank }
   if inked * 20 > @area() * 19 { return :solid }
 
   var plain_rows = 0
   for y, row in @rows {
+    invariant plain_rows == plain_rows_below(@rows, y)
+    invariant every end in 1..=y { 4 * plain_rows_below(@rows, end) < @rows.size }
+    invariant if y == @rows.size { has_both_tones(@rows[y - 1]) }
+
     if not is_plain(row) {
       plain_rows = 0
       continue
