@@ -15,12 +15,13 @@ pub data Plan {
 }
 
 // Cells start in patches as wide as they can sense. Finer noise would average out to nothing.
+// This only draws by `below`, which gives the same numbers in every release, as recipes need.
 fn Plan.first_ring(self) -> List<Cell> {
   claim result.size == @width
 
   var rng = random.new(@seed), cells = List<Cell>()
   while cells.size < @width {
-    patch_size = rng.between(1, 2 * @cells.inhibition_reach + 1)
+    patch_size = 1 + rng.below(2 * @cells.inhibition_reach + 1)
     activity = if rng.below(3) == 0 { ring.full_activity } else { 0 }
     fatigue = rng.below(ring.full_fatigue / 3)
     cells.grow_by(min(patch_size, @width - cells.size), Cell { activity, fatigue })
