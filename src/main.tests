@@ -1,4 +1,5 @@
 // These tests run the real main on a simulated machine.
+import system { FakeDisk }
 import server/scenarios {
   CommandResult, check_concurrent, read_file, read_file_bytes, run_command, write_file,
 }
@@ -110,4 +111,25 @@ test "find refuses a request that makes no sense, or a folder that it can't use"
 test "two searches can share a folder at the same time" with scenarios {
   set_time_limit(120s)
   with_tool(() => check_concurrent(small_search, "{small_search} --seed {each(1, 2)}"))
+}
+
+fn count_saved(extension: Str) -> Int {
+  io.list_names(".").count(name => name.ends_with(extension))
+}
+
+test "a power cut or a failed write never leaves a picture without its recipe"
+    with Fs, Disk, FileInfo, FileControl = FakeDisk.new() {
+  found = border.grow(waves) else panic("waves should grow stripes")
+  changes_before_fault = each(0..14)
+  if each(true, false) {
+    Disk.power_loss_after = changes_before_fault
+  } else {
+    Fs.failing_changes = [changes_before_fault]
+  }
+
+  var is_saved = true
+  _ = save(found, ink_on_paper, ".") catch _ { is_saved = false }
+  Disk.restart(each(0..6))
+  expect count_saved(".ppm") <= count_saved(".json")
+  if is_saved { expect count_saved(".ppm") == 1 }
 }
