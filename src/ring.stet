@@ -83,7 +83,6 @@ inline fn change_in_total(ring: [Cell], signal: Signal, reach: Reach, position: 
   claim result
     == total_around(ring, signal, position + 1, reach) - total_around(ring, signal, position, reach)
 
-  proof without_first(ring, signal, position - reach, position + reach + 1)
   cell_at(ring, position + reach + 1).emits(signal) - cell_at(ring, position - reach).emits(signal)
 }
 

@@ -52,15 +52,6 @@ spec fn surroundings(ring: [Cell], settings: Settings, at: Int) -> Surroundings 
   }
 }
 
-proof fn without_first(ring: [Cell], signal: Signal, start: Int, end: Int) {
-  require ring.size > 0, start < end
-  claim total_between(ring, signal, start, end)
-    == wrapped(ring, start).emits(signal) + total_between(ring, signal, start + 1, end)
-  decreases max(end - start, 0)
-
-  if start + 1 < end { without_first(ring, signal, start, end - 1) }
-}
-
 proof fn wrap_early(a: Int, b: Int, size: Int) {
   require size > 0
   claim (a.floor_mod(size) + b).floor_mod(size) == (a + b).floor_mod(size)
