@@ -14,3 +14,21 @@
    search only gives me strips with the label that I asked for.
 5. No closer match is thrown away to keep a worse one.
 6. A search never leaves me a picture without its recipe.
+
+## Other rules
+- A run has gone blank or solid if under 5% or over 95% of it has pigment, if its last row is all one
+  tone, or if rows like that go on for a quarter of its height.
+- The newest row is drawn at the top, so that most tents point up. The top and bottom don't join.
+- A label needs three marks of one shape and tone, which make up 60% of that tone's area and overlap
+  their ideal shapes by 86%. Small marks that the top or bottom has cut are left out of that area.
+- Only whole tents and dots are counted. A stripe slopes at 25 to 65 degrees, and is at least four
+  times as long as it's wide.
+- Size and darkness are preferences. The closest matches are saved even if they're far off, and the
+  listing says what they measure.
+- Closeness also counts how clean the marks are, and how evenly they fill the strip.
+- Each attempt offers only its best run, so rule 5 compares the runs within an attempt, and then the
+  attempts. Otherwise the results would be near copies of each other.
+- A file's name has its recipe's checksum, so a later search adds to a folder.
+- `grow` replaces the picture at `--out`, but refuses to write over the recipe that it's reading.
+- The spec gives no limits. The ranges in `find --help` keep the arithmetic in range. A strip is held
+  in memory, at about four bytes a pixel while it's written.
