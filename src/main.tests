@@ -69,6 +69,39 @@ test "find saves a picture, and a recipe that grows it again" with scenarios {
   })
 }
 
+// Every option differs from its default here, and from the other options.
+test "find lists and saves just what its options ask for, closest first" with scenarios {
+  wanted = Request {
+    texture: :stripes,
+    size: 6,
+    darkness: 45,
+    width: 120,
+    height: 24,
+    straight: each(false, true),
+  }
+
+  borders = search.find(wanted, search.Effort { seed: 7, attempts: 4, runs: 50 }, 9)
+  expect borders.size > 2
+
+  palette = Palette { pigment: colors.rgb(0x10, 0x20, 0x40), ground: colors.rgb(0xe0, 0xd0, 0xc0) }
+  shape = "--size 6 --darkness 45 --width 120 --height 24"
+  edges = if wanted.straight { "--straight" } else { "" }
+  dyes = "--pigment #102040 --ground #e0d0c0"
+  effort = "--seed 7 --attempts 4 --runs 50 --keep 2"
+  with_tool(() => {
+    listing = run_command("find stripes -o out {shape} {dyes} {effort} {edges}")
+    expect (listing.exit_code, listing.stderr, listing.stdout.lines().size) == (0, "", 2)
+    for place, line in listing.stdout.lines() {
+      name = line.cut('.').0
+      note = borders[place].measured.describe()
+      expect line == "{name}.ppm: {note}"
+      expect read_file_bytes("out/{name}.ppm") == ppm.encode(borders[place].picture, palette)
+      expect read_file("out/{name}.json")
+        == Recipe { note, palette, plan: borders[place].plan }.encode()
+    }
+  })
+}
+
 test "find repeats itself for one seed, and keeps the borders of another" with scenarios {
   with_tool(() => {
     first = run_command(small_search)
