@@ -38,9 +38,62 @@ test "a few dots don't label a strip that's mostly a blot" {
   expect label_of((x, y) => x >= 60 or in_dot(x, y)) is none
 }
 
+test "a label needs three marks of one shape and tone" {
+  expect label_of((x, y) => x < 60 and y < 30 and in_dot(x, y)) is none
+  expect label_of((x, y) => x < 90 and y < 30 and in_dot(x, y)) == :dots
+
+  // Two dark dots aren't helped by a dark tent, or by a pale dot inside each of them.
+  expect label_of((x, y) => x < 90 and y < 30 and if x < 60 { in_dot(x, y) } else { in_tent(x, y) })
+    is none
+  expect label_of((x, y) => x < 60 and y < 30 and 2 < tiled(x).pow(2) + tiled(y).pow(2) <= 182)
+    is none
+}
+
+// Three dots of 225 pixels each, and a level bar of up to 120 pixels a row that starts at `bottom`.
+fn label_with_bar(area: Int, bottom: Int) -> Texture? {
+  label_of((x, y) => (x < 90 and y >= 30 and in_dot(x, y)) or 0 <= 120 * (y - bottom) + x < area)
+}
+
+test "a label's marks make up 60% of their tone's area" {
+  expect label_with_bar(450, bottom: 1) == :dots
+  expect label_with_bar(451, bottom: 1) is none
+}
+
+test "cut marks are left out of that area, if they're small and don't outweigh the whole ones" {
+  expect label_with_bar(451, bottom: 0) is none
+
+  // The same dots, with three blocks on the bottom row. 675 of the blocks' pixels are left out.
+  rows = each(15, 16)
+  found =
+    label_of((x, y) => x < 90 and if y < rows { x % 30 < 25 } else { y >= 30 and in_dot(x, y) })
+  expect found == if 3 * 25 * rows - 675 <= 450 { :dots } else { none }
+}
+
+test "a label's marks overlap their ideal shapes by 86%" {
+  // Squares overlap a dot by 84% with three pixels off each corner, and by 88% with six off.
+  reach = each(14, 13)
+  found = label_of(
+    (x, y) => max(tiled(x).abs(), tiled(y).abs()) <= 8 and tiled(x).abs() + tiled(y).abs() <= reach
+  )
+  expect found == if reach == 13 { :dots } else { none }
+}
+
+test "specks neither decide the label nor count for much in the size" {
+  // These specks are tents on the left, and dots on the right.
+  picture = draw(120, 60, (x, y) => {
+    if y < 30 { return in_dot(x, y) }
+    (across, up) = (x % 15 - 7, y - 45)
+    if x < 60 { 0 <= up <= 2 - across.abs() } else { across * across + up * up <= 6 }
+  })
+
+  expect description(picture) == "8 dark dots, 16 px across, 14% dark"
+}
+
 test "patchiness is 0 for an even pattern, and 1 if half of it is bare" {
   expect patchiness(draw(120, 60, in_dot)) == 0.0
   expect patchiness(draw(120, 60, (x, y) => x < 60 and in_dot(x, y))) == 1.0
+  expect patchiness(draw(120, 60, (x, y) => y < 30 and in_dot(x, y))) == 1.0
+  expect patchiness(draw(120, 60, (x, y) => y < 30 or not in_dot(x, y))) == 1.0
 }
 
 test "traveling waves leave stripes" { expect measure(waves.grow())?.label() == :stripes }

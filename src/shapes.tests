@@ -41,3 +41,57 @@ test "hoops, dashes and figures cut by the strip's edge aren't dots or tents" {
   expect shape_of((x, y) => x * x + 4 * y * y <= 400) is none
   expect shape_of((x, y) => x * x + (y + 30) * (y + 30) <= 150) is none
 }
+
+fn texture_of(covers: fn(F64, F64) -> Bool) -> Texture? {
+  shape_of((x, y) => covers(F64(x), F64(y)))?.texture
+}
+
+fn columns_per_row(degrees: Int) -> F64 { 1.0 / F64(degrees).to_radians().tan() }
+
+test "a stripe slopes at 25 to 65 degrees" {
+  degrees = each(24, 26, 64, 66)
+  slope = each(1.0, -1.0) * columns_per_row(degrees)
+  found = shape_of((x, y) => 0.0 <= F64(x) - F64(y) * slope < 10.0)
+  expect summary(found) == match degrees {
+    26 => "stripes 4 at 26"
+    64 => "stripes 9 at 64"
+    else => "nothing"
+  }
+}
+
+test "a stripe is at least four times as long as it's wide" {
+  // At 45 degrees, 20 rows of 10 pixels would be exactly four times.
+  expect texture_of((x, y) => 0.0 <= x - y < 10.0 and 0.0 <= y < 19.0) is none
+  expect texture_of((x, y) => 0.0 <= x - y < 10.0 and 0.0 <= y < 21.0) == :stripes
+}
+
+test "each side of a tent slopes at 33 to 75 degrees" {
+  degrees = each(32, 34, 74, 76)
+  side = each(1.0, -1.0)
+  found = texture_of(
+    (x, y) => y.abs() <= 25.0 and y - 25.0 <= x * side <= (25.0 - y) * columns_per_row(degrees)
+  )
+  expect found == if 33 <= degrees <= 75 { :tents } else { none }
+}
+
+test "a dot is nearly as tall as it's wide, and nearly upright" {
+  width = each(29.0, 31.0, 55.0, 57.0)
+  oval = texture_of((x, y) => (x / width).powi(2) + (y / 41.0).powi(2) <= 0.25)
+  expect oval == if 41.0 / 1.35 <= width <= 41.0 * 1.35 { :dots } else { none }
+  expect texture_of((x, y) => (x - y * columns_per_row(74)).powi(2) + y * y <= 420.0) is none
+  expect texture_of((x, y) => (x - y * columns_per_row(76)).powi(2) + y * y <= 420.0) == :dots
+}
+
+test "a tent or a dot isn't counted once it touches the top or the bottom row" {
+  center = each(-20.0, -19.0, 19.0, 20.0)  // Each figure reaches 10 rows from here, of the 30.
+  is_whole = center.abs() < 20.0
+  dot = texture_of((x, y) => x * x + (y - center).powi(2) <= 110.0)
+  tent = texture_of((x, y) => -10.0 <= y - center <= 10.0 - x.abs())
+  expect dot == if is_whole { :dots } else { none }
+  expect tent == if is_whole { :tents } else { none }
+}
+
+test "a speck under three rows high has no shape" {
+  expect texture_of((x, y) => 0.0 <= y <= 1.0 - x.abs()) is none
+  expect texture_of((x, y) => 0.0 <= y <= 2.0 - x.abs()) == :tents
+}
