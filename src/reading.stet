@@ -24,6 +24,9 @@ const min_fit = 0.86  // A square fits a dot by about 0.83.
 
 // A faint likeness can guide a search, but it doesn't earn the label.
 pub fn Reading.label(self) -> Texture? {
+  claim (result is not none) == (@share >= 0.6 and @fit >= 0.86)
+  claim result is none or result == @likeness
+
   if @share >= min_share and @fit >= min_fit { @likeness } else { none }
 }
 
@@ -58,9 +61,19 @@ fn patchiness(picture: Strip) -> F64 {
 }
 
 fn read_as(likeness: Texture, is_dark: Bool, sightings: [Sighting], picture: Strip) -> Reading? {
+  claim if result is some(found) {
+    found.likeness == likeness
+      and found.is_dark == is_dark
+      and found.count >= 3
+      and found.count
+        == sightings.count(seen => seen.is_dark == is_dark and seen.shape?.texture == likeness)
+  }
+
   in_tone = sightings.filter(seen => seen.is_dark == is_dark)
   var alike = List<(F64, Shape)>()
-  for seen in in_tone {
+  for at, seen in in_tone {
+    invariant alike.size == in_tone[..at].count(done => done.shape?.texture == likeness)
+
     if seen.shape is some(shape) and shape.texture == likeness { alike.push((seen.area, shape)) }
   }
 
@@ -91,8 +104,23 @@ const kinds: [(Texture, Bool); 5] = [
   (:dots, false),
 ]
 
+spec fn is_main_mark(mark: marks.Mark, picture: Strip, found: Reading) -> Bool {
+  mark.is_dark == found.is_dark
+    and shapes.recognize(mark, picture.rows.size)?.texture == found.likeness
+}
+
 // Returns none if the strip isn't even faintly like any texture.
 pub fn measure(picture: Strip) -> Reading? {
+  // It counts just the marks of the shape and tone that it names, and there are at least three.
+  claim if result is some(found) {
+    found.count >= 3
+      and found.count == marks.find(picture).count(mark => is_main_mark(mark, picture, found))
+  }
+
+  claim if result is some(found) {
+    identical(found.darkness, 100.0 * F64(picture.inked_area()) / F64(picture.area()))
+  }
+
   sightings = marks.find(picture).map(mark => Sighting {
     is_dark: mark.is_dark,
     is_clipped: mark.is_clipped(picture.height()),

@@ -101,6 +101,16 @@ fn fit_to(texture: Texture, mark: Mark, outline: Outline) -> F64 {
 }
 
 pub fn recognize(mark: Mark, strip_height: Int) -> Shape? {
+  // A mark that touches the top or the bottom row is never taken for a tent or a dot.
+  claim if result is some(shape) and shape.texture != :stripes {
+    mark.bottom != 0 and mark.bottom + mark.spans.size != strip_height
+  }
+
+  claim if result is some(shape) and shape.texture == :stripes {
+    25.0 <= outline_of(mark).spine().angle() <= 65.0
+      and outline_of(mark).length() >= 4.0 * shape.size
+  }
+
   if mark.height() < min_rows { return none }
 
   outline = outline_of(mark)
