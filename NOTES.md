@@ -1,6 +1,10 @@
 # Notes
 
 ## Open questions
+- Rules 1 and 2 conflict for a recipe that was saved without `first_patch`. Its first ring always has
+  a patch's edge at the join, so with a short `warm_up` the tone changes more often there. Rule 2
+  wins, and it grows as it always did. Adding `"first_patch": "anywhere"` to its plan, as `find`
+  does, turns the same picture round the ring by a seeded amount.
 - The spec doesn't say what size and darkness measure. Here size is pixels across one mark, and
   darkness is the share of the strip that has pigment, not the shade of that pigment.
 - It doesn't say whether pale marks on a dark ground count. They do here, as on a marbled cone

@@ -11,6 +11,7 @@
     "warm_up": 167,
     "threshold": 341,
     "inverted": false,
+    "first_patch": "anywhere",
     "cells": {
       "urge": 2289,
       "excitation": 210,

@@ -11,6 +11,7 @@
     "warm_up": 185,
     "threshold": 585,
     "inverted": false,
+    "first_patch": "anywhere",
     "cells": {
       "urge": 93,
       "excitation": 313,

@@ -11,6 +11,7 @@
     "warm_up": 256,
     "threshold": 100,
     "inverted": false,
+    "first_patch": "anywhere",
     "cells": {
       "urge": -74,
       "excitation": 840,

@@ -3,6 +3,10 @@ import random
 import ./ring { Cell }
 import ./strip { Side, Strip }
 
+// Where the first ring's first patch begins. If that's always at the join, the tone changes more
+// often there than elsewhere. Only recipes that were saved without this field should use `at_join`.
+pub type FirstPatch = anywhere | at_join
+
 // Everything that decides which pixels have pigment.
 pub data Plan {
   width: Side,
@@ -11,6 +15,7 @@ pub data Plan {
   warm_up: u16,              // Steps taken before the first row, while the pattern settles.
   threshold: ring.Activity,  // A cell lays pigment if it's at least this active,
   inverted: Bool,            // or, with this, if it isn't.
+  first_patch: FirstPatch = :at_join,
   cells: ring.Settings,
 }
 
@@ -27,6 +32,7 @@ fn Plan.first_ring(self) -> List<Cell> {
     cells.grow_by(min(patch_size, @width - cells.size), Cell { activity, fatigue })
   }
 
+  if @first_patch == :anywhere { cells.rotate_left(rng.below(@width)) }
   cells
 }
 

@@ -16,6 +16,21 @@ test "inverting swaps pigment and bare shell" {
     == waves.grow().rows.map(row => row.map(pixel => not pixel))
 }
 
+test "over many seeds, the tone changes as often near the join as anywhere else" {
+  unsettled = Plan { ..waves, width: 48, height: 2, warm_up: 0, first_patch: :anywhere }
+  var changes = [0; 48]
+  for seed in 0..2000 {
+    for row in (Plan { ..unsettled, seed: u32(seed) }).grow().rows {
+      for x in 0..48 {
+        if row[x] != row[(x + 1) % 48] { changes[x] += 1 }
+      }
+    }
+  }
+
+  mean = changes.sum() / 48
+  expect changes.filter(count => (count - mean).abs() > mean / 4) == []
+}
+
 type SmallSide = Int where 1 <= it <= 12
 
 test "any settings grow, even on a ring that's smaller than their reach" (

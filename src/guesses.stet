@@ -99,6 +99,7 @@ pub fn fresh(wanted: Request, edit rng: Rng) -> Plan {
     threshold: low_between(edit rng, 1, 700),
     // Tents are usually the resting cells, and other marks the active ones.
     inverted: wants_pale_marks != (wanted.texture == :tents),
+    first_patch: :anywhere,
     cells,
   }
 }

@@ -16,6 +16,7 @@ test "each texture is found, near the size and darkness that were asked for" {
   [best] = find(wanted, quick, 1) else panic("expected one border")
   measured = reading.measure(best.plan.grow()) else panic("expected a reading")
   expect measured.label() == wanted.texture
+  expect best.plan.first_patch == :anywhere
   expect 7.0 <= measured.size <= 9.0
   expect 28.0 <= measured.darkness <= 42.0
 }
