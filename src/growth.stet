@@ -36,15 +36,64 @@ fn Plan.first_ring(self) -> List<Cell> {
   cells
 }
 
-pub fn Plan.grow(self) -> Strip {
-  claim result.width == @width and result.rows.size == @height
+// The ring that lays row `y`, if the cells began as `first`.
+spec fn Plan.ring_at(self, first: [Cell], y: Int) -> [Cell] {
+  require first.size == @width
 
-  var cells = @first_ring(), rows = List<List<Bool>>()
-  for _ in 0..@warm_up { cells = ring.step(cells, @cells) }
-  for _ in 0..@height {
+  ring.after_steps(first, @cells, @warm_up + y + 1)
+}
+
+spec fn Plan.lays(self, cells: [Cell], row: [Bool]) -> Bool {
+  row.size == cells.size and every x in 0..cells.size {
+    row[x]
+      == if @inverted { cells[x].activity < @threshold } else { cells[x].activity >= @threshold }
+  }
+}
+
+fn Plan.grow_from(self, first: [Cell]) -> Strip {
+  require first.size == @width
+  claim result.width == @width and result.rows.size == @height
+  claim every y in 0..@height { @lays(@ring_at(first, y), result.rows[y]) }
+
+  var cells = copy first, rows = List<List<Bool>>()
+  for steps in 0..@warm_up {
+    invariant cells == ring.after_steps(first, @cells, steps)
+
+    cells = ring.step(cells, @cells)
+  }
+
+  for y in 0..@height {
+    invariant cells == ring.after_steps(first, @cells, @warm_up + y)
+    invariant rows.size == y
+    invariant every done in 0..y { @lays(@ring_at(first, done), rows[done]) }
+
     cells = ring.step(cells, @cells)
     rows.push(cells.map(cell => (cell.activity >= @threshold) != @inverted))
   }
 
   Strip { width: @width, rows }
+}
+
+pub fn Plan.grow(self) -> Strip {
+  claim never panics
+  claim terminates
+  claim result.width == @width and result.rows.size == @height
+
+  // Each row shows the ring one step on from the row before.
+  claim every y in 0..@height { @lays(@ring_at(@first_ring(), y), result.rows[y]) }
+
+  @grow_from(@first_ring())
+}
+
+// Cutting the first ring at another place only slides the whole picture round. So the pixels that
+// meet at the join would be just the same in the middle of the strip.
+pub proof fn strip_has_no_seam(plan: Plan, turned: [Cell], turn: Int) {
+  require ring.is_turned(plan.first_ring(), turned, turn)
+  claim every y in 0..plan.height {
+    every x in 0..plan.width {
+      plan.grow_from(turned).rows[y][x] == plan.grow().rows[y][(x + turn).floor_mod(plan.width)]
+    }
+  } by {
+    ring.never_grows_a_seam(plan.first_ring(), turned, turn, plan.cells, plan.warm_up + y + 1)
+  }
 }

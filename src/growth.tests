@@ -31,6 +31,13 @@ test "over many seeds, the tone changes as often near the join as anywhere else"
   expect changes.filter(count => (count - mean).abs() > mean / 4) == []
 }
 
+test "letting an old plan's first patch go anywhere only turns its picture round" {
+  plan = Plan { ..waves, warm_up: 0, height: 8 }
+  rows = plan.grow().rows
+  turned = Plan { ..plan, first_patch: :anywhere }.grow().rows
+  expect any turn in 1..plan.width { turned == rows.map(row => row[turn..] + row[..turn]) }
+}
+
 type SmallSide = Int where 1 <= it <= 12
 
 test "any settings grow, even on a ring that's smaller than their reach" (

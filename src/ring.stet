@@ -38,8 +38,11 @@ pub data Settings {
 // What a cell can sense of another.
 type Signal = activity | fatigue | collapse(stamina: Thousandths)
 
+type Total = Int where 0 <= it <= (2 * max_reach + 1) * full_fatigue
+type Tilt = Int where -full_activity <= it <= full_activity
+
 // All that a cell knows of the ring. The first four are totals within the reach of the same name.
-data Surroundings { excitation: Int, inhibition: Int, drag: Int, collapse: Int, tilt: Int }
+data Surroundings { excitation: Total, inhibition: Total, drag: Total, collapse: Total, tilt: Tilt }
 
 fn Cell.emits(self, signal: Signal) -> Fatigue {
   match signal {
@@ -87,11 +90,13 @@ inline fn change_in_total(ring: [Cell], signal: Signal, reach: Reach, position: 
 }
 
 // Multipliers that turn each total into a weighted mean, in fixed point.
-data Gains { excitation: Int, inhibition: Int, drag: Int }
+data Gains { excitation: Gain, inhibition: Gain, drag: Gain }
 
 const gain_bits = 20
 
-fn gain(weight: Weight, reach: Reach) -> Int { (weight << gain_bits) / (100 * (2 * reach + 1)) }
+type Gain = Int where 0 <= it <= (max_weight << gain_bits) / 100
+
+fn gain(weight: Weight, reach: Reach) -> Gain { (weight << gain_bits) / (100 * (2 * reach + 1)) }
 
 fn Settings.gains(self) -> Gains {
   Gains {
@@ -115,6 +120,8 @@ fn Cell.next(self, around: Surroundings, settings: Settings, gains: Gains) -> Ce
 
 pub fn step(ring: [Cell], settings: Settings) -> List<Cell> {
   require ring.size > 0
+  claim never panics
+  claim terminates
   claim result.size == ring.size
   claim every at in 0..ring.size {
     result[at] == ring[at].next(surroundings(ring, settings, at), settings, settings.gains())

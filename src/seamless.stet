@@ -12,7 +12,40 @@ pub proof fn has_no_seam(ring: [Cell], turned: [Cell], turn: Int, settings: Sett
   }
 }
 
-spec fn is_turned(ring: [Cell], turned: [Cell], turn: Int) -> Bool {
+const longest_list = 1 << 48  // Stet's own limit, which a proof's lists don't have.
+
+pub spec fn after_steps(ring: [Cell], settings: Settings, count: Int) -> [Cell] {
+  require 0 < ring.size <= longest_list
+  claim result.size == ring.size
+  decreases max(count, 0)
+
+  if count <= 0 { ring } else { step(after_steps(ring, settings, count - 1), settings) }
+}
+
+// The same holds however many steps are taken.
+pub proof fn never_grows_a_seam(
+  ring: [Cell],
+  turned: [Cell],
+  turn: Int,
+  settings: Settings,
+  count: Int,
+) {
+  require ring.size <= longest_list, is_turned(ring, turned, turn)
+  claim is_turned(after_steps(ring, settings, count), after_steps(turned, settings, count), turn)
+  decreases max(count, 0)
+
+  if count > 0 {
+    never_grows_a_seam(ring, turned, turn, settings, count - 1)
+    has_no_seam(
+      after_steps(ring, settings, count - 1),
+      after_steps(turned, settings, count - 1),
+      turn,
+      settings,
+    )
+  }
+}
+
+pub spec fn is_turned(ring: [Cell], turned: [Cell], turn: Int) -> Bool {
   0 <= turn < ring.size
     and turned.size == ring.size
     and every at in 0..ring.size { turned[at] == wrapped(ring, at + turn) }
