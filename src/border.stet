@@ -14,6 +14,10 @@ pub type Border {
 
 // Returns none if the run goes blank or solid, or is nothing like any texture.
 pub fn grow(plan: Plan) -> Border? {
+  claim (result is not none)
+    == (plan.grow().is_patterned() and reading.measure(plan.grow()) is not none)
+  claim if result is some(found) { found.plan == plan }
+
   picture = plan.grow()
   if picture.dud() is not none { return none }
 

@@ -83,7 +83,14 @@ fn enlarged(cells: Settings, percent: Int) -> Settings {
   }
 }
 
+// The strip has the sides that were asked for, and its start doesn't favor the join.
+pub spec fn suits(plan: Plan, wanted: Request) -> Bool {
+  plan.width == wanted.width and plan.height == wanted.height and plan.first_patch == :anywhere
+}
+
 pub fn fresh(wanted: Request, edit rng: Rng) -> Plan {
+  claim suits(result, wanted)
+
   var cells = enlarged(base_settings(wanted.texture, edit rng), 100 * wanted.size / base_size)
 
   // For tents this reach sets the slope of the sides, which shouldn't change with their size.
@@ -129,6 +136,9 @@ fn nudge_one_setting(edit cells: Settings, edit rng: Rng) {
 
 // Returns a plan that's a little different.
 pub fn varied(original: Plan, edit rng: Rng) -> Plan {
+  claim result.width == original.width and result.height == original.height
+  claim result.first_patch == original.first_patch
+
   var plan = original
   match rng.below(10) {
     0 => plan.seed = u32.wrap(rng.next())

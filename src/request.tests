@@ -16,9 +16,9 @@ test "each way of missing adds to the distance" {
   expect wanted.distance(perfect) == 0
   expect wanted.distance(Reading { ..perfect, size: each(22.0, 20.0 / 1.1) }) == 100
   expect wanted.distance(Reading { ..perfect, darkness: each(26.0, 34.0) }) == 100
-  expect wanted.distance(Reading { ..perfect, share: 0.7 }) > 0
-  expect wanted.distance(Reading { ..perfect, fit: 0.8 }) > 0
-  expect wanted.distance(Reading { ..perfect, patchiness: 0.5 }) > 0
+  expect wanted.distance(Reading { ..perfect, share: 0.7 }) == 600
+  expect wanted.distance(Reading { ..perfect, fit: 0.8 }) == 400
+  expect wanted.distance(Reading { ..perfect, patchiness: 0.5 }) == 250
 }
 
 test "toothed stripes are closer than ruled ones, unless straight ones were asked for" {

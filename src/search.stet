@@ -20,9 +20,27 @@ fn rank(found: Border, wanted: Request) -> (Bool, Int) {
   (not is_match(found, wanted), wanted.distance(found.measured))
 }
 
+// Whether `best` is a match that's at least as close as this run, if the run is a match.
+spec fn is_no_worse(best: Border?, run: Border?, wanted: Request) -> Bool {
+  found = run else return true
+  if not is_match(found, wanted) { return true }
+
+  best is some(kept)
+    and is_match(kept, wanted)
+    and wanted.distance(kept.measured) <= wanted.distance(found.measured)
+}
+
 fn attempt(wanted: Request, effort: Effort, number: Int) -> Border? {
+  claim border.grow.calls.size == effort.runs
+  claim every border.grow(_) returned tried { is_no_worse(result, tried, wanted) }
+  claim if result is some(found) { guesses.suits(found.plan, wanted) }
+
   var rng = random.stream(effort.seed, number), best: Border? = none
   for run in 0..effort.runs {
+    invariant border.grow.calls.size == run
+    invariant every border.grow(_) returned tried { is_no_worse(best, tried, wanted) }
+    invariant if best is some(leader) { guesses.suits(leader.plan, wanted) }
+
     plan = match best {
       some(leader) if run >= scouting_runs => guesses.varied(leader.plan, edit rng)
       else => guesses.fresh(wanted, edit rng)
@@ -41,6 +59,10 @@ fn attempt(wanted: Request, effort: Effort, number: Int) -> Border? {
 fn closest(offered: [Border], wanted: Request, keep: Count) -> List<Border> {
   claim result.size == min(keep, offered.count(found => is_match(found, wanted)))
   claim every kept in result { is_match(kept, wanted) }
+  claim every kept in result {
+    any found in offered { identical(kept, found) }
+  }
+
   claim every at in 1..result.size {
     wanted.distance(result[at - 1].measured) <= wanted.distance(result[at].measured)
   }
@@ -62,6 +84,22 @@ fn closest(offered: [Border], wanted: Request, keep: Count) -> List<Border> {
 
 pub fn find(wanted: Request, effort: Effort, keep: Count) -> List<Border> {
   claim every found in result { found.measured.label() == wanted.texture }
+  claim every found in result { guesses.suits(found.plan, wanted) }
+  claim result.size <= keep
+  claim every at in 1..result.size {
+    wanted.distance(result[at - 1].measured) <= wanted.distance(result[at].measured)
+  }
+
+  // An attempt's match is only left out if there's no room, and all that are kept are as close.
+  claim every number in 0..effort.attempts {
+    if attempt(wanted, effort, number) is some(found)
+        and is_match(found, wanted)
+        and not (any kept in result { identical(kept, found) }) {
+      result.size == keep and every kept in result {
+        wanted.distance(kept.measured) <= wanted.distance(found.measured)
+      }
+    }
+  }
 
   outcomes = parallel.filled_by(effort.attempts, number => attempt(wanted, effort, number))
   closest(outcomes.filter_map(outcome => outcome), wanted, keep)
