@@ -32,7 +32,9 @@
 - Closeness also counts how clean the marks are, and how evenly they fill the strip.
 - Each attempt offers only its best run, so rule 5 compares the runs within an attempt, and then the
   attempts. Otherwise the results would be near copies of each other.
-- A file's name has its recipe's checksum, so a later search adds to a folder.
+- A file's name has its recipe's checksum, so a later search adds to a folder. It never replaces a
+  different recipe, such as one that was edited, or that recipe's picture. It adds -2, -3 and so on
+  to the name instead.
 - `grow` replaces the picture at `--out`, but refuses to write over the recipe that it's reading.
 - The spec gives no limits. The ranges in `find --help` keep the arithmetic in range. A strip is held
   in memory, at about four bytes a pixel while it's written.

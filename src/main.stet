@@ -64,11 +64,36 @@ table Problem | exit_code: u8 {
 
 type Failure { problem: Problem, message: Text }
 
-// Names come from the recipe's checksum, so that searches can share a folder. Returns the name.
+// Returns false if the file has other contents, which it leaves alone.
+fn save_unless_taken(path: Path, contents: [u8]) -> Bool {
+  var is_saved = false
+  io.update(path, had => {
+    kept = had else contents
+    is_saved = kept == contents
+    copy kept
+  })
+
+  is_saved
+}
+
+// Names come from the recipe's checksum, so that searches can share a folder. Even so, a name can
+// be taken, most likely by this recipe after a designer has edited it. Returns the name.
+fn save_recipe(saved: Recipe, texture: Texture, folder: Path) -> Text {
+  contents = saved.encode()
+  usual_name = "{texture.name}-{crc.crc32(0, contents).hex(8)}"
+  var name = usual_name, number = 1
+  while not save_unless_taken("{folder}/{name}.json", contents) {
+    number += 1
+    name = "{usual_name}-{number}"
+  }
+
+  name
+}
+
+// Returns the name that the picture shares with its recipe.
 fn save(found: Border, palette: Palette, folder: Path) -> Text {
-  contents = Recipe { note: found.measured.describe(), palette, plan: found.plan }.encode()
-  name = "{found.measured.likeness.name}-{crc.crc32(0, contents).hex(8)}"
-  io.save("{folder}/{name}.json", contents)  // This goes first, since it can remake the picture.
+  saved = Recipe { note: found.measured.describe(), palette, plan: found.plan }
+  name = save_recipe(saved, found.measured.likeness, folder)
   io.save("{folder}/{name}.ppm", ppm.encode(found.picture, palette))
   name
 }

@@ -113,6 +113,24 @@ test "find repeats itself for one seed, and keeps the borders of another" with s
   })
 }
 
+test "a repeated search leaves an edited recipe and its picture alone" with scenarios {
+  with_tool(() => {
+    name = saved_name(run_command(small_search))
+    original = read_file("out/{name}.json") else panic("it wasn't saved")
+    original_picture = read_file_bytes("out/{name}.ppm")
+    edited = original.replace("#64301c", "#102040")
+    write_file("out/{name}.json", edited)
+    expect run_command("grow out/{name}.json -o out/{name}.ppm") == CommandResult {}
+    edited_picture = read_file_bytes("out/{name}.ppm")
+
+    for _ in 0..2 { expect saved_name(run_command(small_search)) == "{name}-2" }
+    expect read_file("out/{name}.json") == edited
+    expect read_file_bytes("out/{name}.ppm") == edited_picture
+    expect read_file("out/{name}-2.json") == original
+    expect read_file_bytes("out/{name}-2.ppm") == original_picture
+  })
+}
+
 test "find says when it comes up short" with scenarios {
   with_tool(() => {
     expect run_command(small_search).stderr == "seashell: found only 1 of 3. Try more --attempts.\n"
