@@ -16,6 +16,9 @@ import ./reading
 // No command makes a picture of a run that went blank or solid.
 claim before ppm.encode(picture, _) { picture.is_patterned() }
 
+// So that nothing gets round the claims on `save`, a search writes and removes files nowhere else.
+claim never uses files except [save, grow, io.make_folders]
+
 // Grows seashell markings into border strips that repeat from side to side.
 type Command =
   | find(Find)                    // search for borders, and save the closest with their recipes
@@ -64,6 +67,9 @@ table Problem | exit_code: u8 {
 
 type Failure { problem: Problem, message: Text }
 
+fn recipe_path(folder: Path, name: Str) -> Path { "{folder}/{name}.json" }
+fn picture_path(folder: Path, name: Str) -> Path { "{folder}/{name}.ppm" }
+
 // Returns false if the file has other contents, which it leaves alone.
 fn save_unless_taken(path: Path, contents: [u8]) -> Bool {
   var is_saved = false
@@ -79,10 +85,16 @@ fn save_unless_taken(path: Path, contents: [u8]) -> Bool {
 // Names come from the recipe's checksum, so that searches can share a folder. Even so, a name can
 // be taken, most likely by this recipe after a designer has edited it. Returns the name.
 fn save_recipe(saved: Recipe, texture: Texture, folder: Path) -> Text {
+  claim if succeeds {
+    any save_unless_taken(path, written) returned true {
+      identical(path, recipe_path(folder, result)) and written == saved.encode().bytes
+    }
+  }
+
   contents = saved.encode()
   usual_name = "{texture.name}-{crc.crc32(0, contents).hex(8)}"
   var name = usual_name, number = 1
-  while not save_unless_taken("{folder}/{name}.json", contents) {
+  while not save_unless_taken(recipe_path(folder, name), contents) {
     number += 1
     name = "{usual_name}-{number}"
   }
@@ -92,14 +104,36 @@ fn save_recipe(saved: Recipe, texture: Texture, folder: Path) -> Text {
 
 // Returns the name that the picture shares with its recipe.
 fn save(found: Border, palette: Palette, folder: Path) -> Text {
+  // A picture is only written once a recipe that grows it has been saved under the same name.
+  claim before io.save(path, written, _) {
+    any save_recipe(kept, _, kept_in) returned kept_as {
+      identical(path, picture_path(kept_in, kept_as))
+        and written == ppm.encode(kept.plan.grow(), kept.palette)
+    }
+  }
+
+  claim never uses files except [save_recipe, io.save]
+  claim if succeeds {
+    any io.save(path, written, _) returned _ {
+      identical(path, picture_path(folder, result))
+        and written == ppm.encode(found.picture, palette)
+    }
+  }
+
   saved = Recipe { note: found.measured.describe(), palette, plan: found.plan }
   name = save_recipe(saved, found.measured.likeness, folder)
-  io.save("{folder}/{name}.ppm", ppm.encode(found.picture, palette))
+  io.save(picture_path(folder, name), ppm.encode(found.picture, palette))
   name
 }
 
 fn find(options: Find) {
   claim before save(saved, _, _) { reading.measure(saved.picture)?.label() == options.texture }
+  claim before save(saved, palette, _) {
+    saved.picture.width == options.width
+      and saved.picture.rows.size == options.height
+      and palette.pigment == options.pigment
+      and palette.ground == options.ground
+  }
 
   Find { texture, size, darkness, width, height, pigment, ground, keep, seed, attempts, runs, .. } =
     options
@@ -123,6 +157,12 @@ fn find(options: Find) {
 }
 
 fn grow(file: cli.File, options: Grow) {
+  claim before ppm.encode(grown, palette) {
+    any recipe.decode(_) returned read_back {
+      grown == read_back.plan.grow() and palette == read_back.palette
+    }
+  }
+
   saved = recipe.decode(io.read(file.path())) catch e {
     fail Failure { problem: :bad_input, message: "can't read the recipe: {e}" }
   }

@@ -168,10 +168,15 @@ fn count_saved(extension: Str) -> Int {
   io.list_names(".").count(name => name.ends_with(extension))
 }
 
+fn has_right_recipe(picture_name: Str) -> Bool {
+  saved = recipe.decode(io.read("./{picture_name.trim_suffix(".ppm")}.json"))
+  io.read("./{picture_name}") == ppm.encode(saved.plan.grow(), saved.palette)
+}
+
 test "a power cut or a failed write never leaves a picture without its recipe"
     with Fs, Disk, FileInfo, FileControl = FakeDisk.new() {
   found = border.grow(waves) else panic("waves should grow stripes")
-  changes_before_fault = each(0..14)
+  changes_before_fault = each(0..=20)
   if each(true, false) {
     Disk.power_loss_after = changes_before_fault
   } else {
@@ -180,7 +185,16 @@ test "a power cut or a failed write never leaves a picture without its recipe"
 
   var is_saved = true
   _ = save(found, ink_on_paper, ".") catch _ { is_saved = false }
+  if changes_before_fault == 20 { expect is_saved }  // So the faults reached every change.
+
+  // A second try may find a recipe that the first one wrote and didn't make durable.
+  if not is_saved and each(false, true) {
+    is_saved = true
+    _ = save(found, ink_on_paper, ".") catch _ { is_saved = false }
+  }
+
   Disk.restart(each(0..6))
   expect count_saved(".ppm") <= count_saved(".json")
   if is_saved { expect count_saved(".ppm") == 1 }
+  expect io.list_names(".").all(name => not name.ends_with(".ppm") or has_right_recipe(name))
 }
