@@ -1,3 +1,4 @@
+import crc
 import ./samples { waves }
 
 test "a plan always grows the same strip, and another seed grows another" {
@@ -47,4 +48,46 @@ test "any settings grow, even on a ring that's smaller than their reach" (
   height: SmallSide,
 ) {
   expect Plan { ..waves, width, height, seed, warm_up: 2, cells }.grow().area() == width * height
+}
+
+// Settings from all over their ranges, though small ones come up most, since they grow patterns.
+fn scattered_plan(seed: u32) -> Plan {
+  var rng = random.new(seed)
+  cells = ring.Settings {
+    urge: rng.below(3001) - 500,
+    excitation: 5000 / (1 + rng.below(30)),
+    excitation_reach: 2000 >> (rng.below(12) + rng.below(6)),
+    lean: rng.below(201) - 100,
+    inhibition: 5000 / (1 + rng.below(30)),
+    inhibition_reach: 2000 >> rng.below(12),
+    drag: 5000 / (1 + rng.below(30)),
+    drag_reach: 2000 >> rng.below(12),
+    tiring: 10_000 / (1 + rng.below(30)),
+    recovery: 10_000 / (1 + rng.below(30)),
+    stamina: rng.below(1001),
+    collapse_reach: rng.below(4),
+  }
+
+  (width, threshold) = (1 + rng.below(60), rng.below(1001))
+  Plan {
+    width,
+    height: 30,
+    seed,
+    warm_up: u16(seed % 3),
+    threshold,
+    inverted: seed % 2 == 0,
+    cells,
+  }
+}
+
+// If this fails, recipes that designers have saved no longer grow the same pictures.
+test "300 scattered plans grow the pixels that the first version grew" {
+  var checksum: u32 = 0
+  for seed in 0..300 {
+    for row in scattered_plan(u32(seed)).grow().rows {
+      checksum = crc.crc32(checksum, row.map(pixel => if pixel { u8(1) } else { u8(0) }))
+    }
+  }
+
+  expect checksum == 3671505073
 }
