@@ -12,3 +12,9 @@ test "any plan can be varied, even from the ends of its ranges" (plan: Plan, see
   var rng = random.new(seed)
   expect varied(plan, edit rng).width == plan.width
 }
+
+test "a fresh guess at straight stripes never collapses into teeth" (wanted: Request, seed: u32) {
+  var rng = random.new(seed)
+  expect fresh(Request { ..wanted, texture: :stripes, straight: true }, edit rng).cells.stamina
+    == 1000
+}

@@ -134,6 +134,7 @@ test "a repeated search leaves an edited recipe and its picture alone" with scen
 test "find says when it comes up short" with scenarios {
   with_tool(() => {
     expect run_command(small_search).stderr == "seashell: found only 1 of 3. Try more --attempts.\n"
+    expect run_command("{small_search} --keep 2").stderr.contains("found only 1 of 2")
     expect run_command("find dots -o out --width 5 --height 5 --runs 2") == refusal(
       1,
       "no run grew dots. Try another --size, a larger --width and --height, or more --attempts.",

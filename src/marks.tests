@@ -48,3 +48,17 @@ test "matches a plain model" (noise: [Bool; 64], width: SmallSide, height: Small
   expect found.map(mark => (mark.is_dark, mark.bottom, mark.spans.map(span => span.pixels)))
     == plain_marks(pixels, width)
 }
+
+fn dark_spans(rows: List<List<Bool>>, ends: fn(Span) -> (Int, Int)) -> List<List<(Int, Int)>> {
+  find(Strip { width: 7, rows })
+    .filter(mark => mark.is_dark)
+    .map(mark => mark.spans.map(ends))
+    .sorted()
+}
+
+test "a mark's spans are the same seen in a mirror" (noise: [Bool; 36]) {
+  // The pale first column keeps dark marks from going all the way round.
+  rows = List.filled_by(6, y => List.filled_by(7, x => x > 0 and noise[6 * y + x - 1]))
+  expect dark_spans(rows, span => (span.left, span.right))
+    == dark_spans(rows.map(row => row.reversed()), span => (7 - span.right, 7 - span.left))
+}

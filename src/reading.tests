@@ -22,6 +22,24 @@ test "drawn textures are labeled and measured the same, wherever the join falls"
     == "6 dark stripes, 5 px across, sloping 45 degrees, 35% dark"
 }
 
+test "tents and dots count in either tone" {
+  expect description(draw(120, 60, (x, y) => not in_dot(x, y)))
+    == "8 pale dots, 17 px across, 75% dark"
+  expect description(draw(120, 60, in_tent))
+    == "8 dark tents, 25 px across, sloping 45 degrees, 19% dark"
+}
+
+test "size and slope are means by area" {
+  // Tents of 169 pixels, 25 across at 45 degrees, lie below tents of 72, 11 across at 64 degrees.
+  picture = draw(120, 60, (x, y) => if y < 30 {
+    in_tent(x, y)
+  } else {
+    y >= 40 and 2 * tiled(x).abs() + y <= 51
+  })
+
+  expect description(picture) == "8 dark tents, 21 px across, sloping 51 degrees, 13% dark"
+}
+
 test "other patterns get no label" {
   expect label_of((_, _) => true) is none
   expect label_of((x, _) => x % 20 < 7) is none
@@ -50,17 +68,20 @@ test "a label needs three marks of one shape and tone" {
 }
 
 // Three dots of 225 pixels each, and a level bar of up to 120 pixels a row that starts at `bottom`.
-fn label_with_bar(area: Int, bottom: Int) -> Texture? {
-  label_of((x, y) => (x < 90 and y >= 30 and in_dot(x, y)) or 0 <= 120 * (y - bottom) + x < area)
+fn dots_and_bar(area: Int, bottom: Int) -> Reading? {
+  measure(draw(120, 60, (x, y) => {
+    (x < 90 and y >= 30 and in_dot(x, y)) or 0 <= 120 * (y - bottom) + x < area
+  }))
 }
 
 test "a label's marks make up 60% of their tone's area" {
-  expect label_with_bar(450, bottom: 1) == :dots
-  expect label_with_bar(451, bottom: 1) is none
+  expect dots_and_bar(450, bottom: 1)?.label() == :dots
+  expect dots_and_bar(451, bottom: each(0, 1))?.label() is none
 }
 
 test "cut marks are left out of that area, if they're small and don't outweigh the whole ones" {
-  expect label_with_bar(451, bottom: 0) is none
+  expect dots_and_bar(450, bottom: 0)?.share == 1.0
+  expect dots_and_bar(451, bottom: 0)?.share == 675.0 / (675.0 + 451.0)
 
   // The same dots, with three blocks on the bottom row. 675 of the blocks' pixels are left out.
   rows = each(15, 16)

@@ -95,3 +95,25 @@ test "a speck under three rows high has no shape" {
   expect texture_of((x, y) => 0.0 <= y <= 1.0 - x.abs()) is none
   expect texture_of((x, y) => 0.0 <= y <= 2.0 - x.abs()) == :tents
 }
+
+test "a tent's size is its base, and its slope is the mean of its two sides'" {
+  // The sides slope at 45 and 63 degrees.
+  expect summary(shape_of((x, y) => y >= 0 and y - 20 <= x and 2 * x <= 20 - y)) == "tents 31 at 54"
+}
+
+test "a triangle whose sides lean the same way isn't a tent" {
+  expect texture_of(
+    (x, y) => y >= 0.0 and 0.4 * (25.0 - y) - 2.0 <= x <= 1.4 * (25.0 - y) and y <= 25.0
+  ) is none
+}
+
+test "an oval dot's size is the mean of its width and height" {
+  oval = shape_of((x, y) => (F64(x) / 31.0).powi(2) + (F64(y) / 41.0).powi(2) <= 0.25)
+  expect summary(oval) == "dots 36 at 90"
+}
+
+test "each mark has to overlap its ideal shape by 75%" {
+  // With these holes, a disk overlaps a dot by 80% and by 74%.
+  expect texture_of((x, y) => 49.0 <= x * x + y * y <= 420.0) == :dots
+  expect texture_of((x, y) => 64.0 <= x * x + y * y <= 420.0) is none
+}
