@@ -65,6 +65,8 @@ fn Plan.grow_from(self, first: [Cell]) -> Strip {
   for y in 0..@height {
     invariant cells == ring.after_steps(first, @cells, @warm_up + y)
     invariant rows.size == y
+
+    // The rows so far are the ones that the claim describes.
     invariant every done in 0..y { @lays(@ring_at(first, done), rows[done]) }
 
     cells = ring.step(cells, @cells)

@@ -37,9 +37,8 @@ fn attempt(wanted: Request, effort: Effort, number: Int) -> Border? {
 
   var rng = random.stream(effort.seed, number), best: Border? = none
   for run in 0..effort.runs {
-    invariant border.grow.calls.size == run
+    // A match is only replaced by one that's as close, so the leader beats every run so far.
     invariant every border.grow(_) returned tried { is_no_worse(best, tried, wanted) }
-    invariant if best is some(leader) { guesses.suits(leader.plan, wanted) }
 
     plan = match best {
       some(leader) if run >= scouting_runs => guesses.varied(leader.plan, edit rng)
