@@ -27,6 +27,10 @@ test "the closest come first, and keeping fewer drops the furthest" {
   expect distances(small(:stripes), quick, 2) == all_three[..2]
 }
 
+test "each attempt offers a border of its own" {
+  expect Set.of(find(small(:stripes), quick, 9).map(found => found.plan.seed)).size == 3
+}
+
 test "an attempt never lets go of its closest match" {
   by_runs = [30, 40, 50, 60, 120].flat_map(
     runs => distances(small(:stripes), Effort { ..quick, attempts: 1, runs }, 1)

@@ -113,7 +113,7 @@ test "an oval dot's size is the mean of its width and height" {
 }
 
 test "each mark has to overlap its ideal shape by 75%" {
-  // With these holes, a disk overlaps a dot by 80% and by 74%.
+  // With these holes, a disk overlaps a dot by 80% and by 74.7%.
   expect texture_of((x, y) => 49.0 <= x * x + y * y <= 420.0) == :dots
   expect texture_of((x, y) => 64.0 <= x * x + y * y <= 420.0) is none
 }
