@@ -24,12 +24,16 @@
   tone, or if rows like that go on for a quarter of its height.
 - The newest row is drawn at the top, so that most tents point up. The top and bottom don't join.
 - A label needs three marks of one shape and tone, which make up 60% of that tone's area and overlap
-  their ideal shapes by 86%. Small marks that the top or bottom has cut are left out of that area.
+  their ideal shapes by 86%. Small marks that the top or bottom has cut are left out of that area,
+  up to the area of the marks that count.
 - Only whole tents and dots are counted. A stripe slopes at 25 to 65 degrees, and is at least four
-  times as long as it's wide.
+  times as long as it's wide. A tent's sides lean opposite ways at 33 to 75 degrees. A dot is within
+  15 degrees of upright, and at most 1.35 times as long as it's wide. Each mark has at least three
+  rows, and overlaps its ideal shape by 75%.
 - Size and darkness are preferences. The closest matches are saved even if they're far off, and the
   listing says what they measure.
-- Closeness also counts how clean the marks are, and how evenly they fill the strip.
+- Closeness also counts how clean the marks are, and how evenly they fill the strip. Teeth on
+  stripes, or none with `--straight`, are a preference in the same way.
 - Each attempt offers only its best run, so rule 5 compares the runs within an attempt, and then the
   attempts. Otherwise the results would be near copies of each other.
 - A file's name has its recipe's checksum, so a later search adds to a folder. It never replaces a
