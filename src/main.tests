@@ -131,6 +131,19 @@ test "a repeated search leaves an edited recipe and its picture alone" with scen
   })
 }
 
+test "a repeated search leaves a retouched picture alone" with scenarios {
+  with_tool(() => {
+    name = saved_name(run_command(small_search))
+    original = read_file_bytes("out/{name}.ppm") else panic("it wasn't saved")
+    retouched = original[..original.size - 3] + [255, 0, 0]
+    write_file("out/{name}.ppm", retouched)
+
+    again = saved_name(run_command(small_search))
+    expect read_file_bytes("out/{name}.ppm") == retouched
+    expect again == "{name}-2" and read_file_bytes("out/{again}.ppm") == original
+  })
+}
+
 test "find says when it comes up short" with scenarios {
   with_tool(() => {
     expect run_command(small_search).stderr == "seashell: found only 1 of 3. Try more --attempts.\n"
