@@ -127,6 +127,9 @@ fn save(found: Border, palette: Palette, folder: Path) -> Text {
 }
 
 fn find(options: Find) {
+  // A search only adds files. None of these calls can replace or remove one.
+  claim never uses files except [files.read, io.make_folders, io.save_new, io.sync, io.sync_parent]
+
   claim before save(saved, _, _) { reading.measure(saved.picture)?.label() == options.texture }
   claim before save(saved, palette, _) {
     saved.picture.width == options.width

@@ -178,6 +178,38 @@ test "two searches can share a folder at the same time" with scenarios {
   with_tool(() => check_concurrent(small_search, "{small_search} --seed {each(1, 2)}"))
 }
 
+// What an earlier search, and then a designer, may have left under a file's name.
+type Leftover = nothing | unchanged | changed
+
+test "a border takes the first name that fits it, and changes nothing else in the folder"
+    with Fs, Disk, FileInfo, FileControl = FakeDisk.new() {
+  found = border.grow(waves) else panic("waves should grow stripes")
+  usual = save(found, ink_on_paper, ".")
+  pair = ["json", "ppm"].map(extension => (extension, io.read("./{usual}.{extension}")))
+  for (extension, _) in pair { io.remove("./{usual}.{extension}") }
+
+  var expected = Map<Text, List<u8>>(), fitting = List<Text>()
+  for name in [usual, "{usual}-2"] {
+    var fits = true
+    for (extension, contents) in pair {
+      leftover = each(Leftover.all)
+      if leftover == :nothing { continue }
+
+      left = if leftover == :changed { contents + [0] } else { copy contents }
+      io.save("./{name}.{extension}", left)
+      expected["{name}.{extension}"] = left
+      if leftover == :changed { fits = false }
+    }
+
+    if fits { fitting.push(name) }
+  }
+
+  chosen = fitting.first() else "{usual}-3"
+  for (extension, contents) in pair { expected["{chosen}.{extension}"] = contents }
+  expect save(found, ink_on_paper, ".") == chosen
+  expect Map.of(io.list_names("."), file => (file, io.read("./{file}"))) == expected
+}
+
 fn count_saved(extension: Str) -> Int {
   io.list_names(".").count(name => name.ends_with(extension))
 }
