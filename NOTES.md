@@ -18,6 +18,7 @@
    search only gives me strips with the label that I asked for.
 5. No closer match is thrown away to keep a worse one.
 6. A search never leaves me a picture without its recipe.
+7. A search never replaces or removes a file of mine.
 
 ## Other rules
 - A run has gone blank or solid if under 5% or over 95% of it has pigment, if its last row is all one
@@ -36,9 +37,8 @@
   stripes, or none with `--straight`, are a preference in the same way.
 - Each attempt offers only its best run, so rule 5 compares the runs within an attempt, and then the
   attempts. Otherwise the results would be near copies of each other.
-- A file's name has its recipe's checksum, so a later search adds to a folder. It never replaces a
-  different recipe, such as one that was edited, or that recipe's picture. It adds -2, -3 and so on
-  to the name instead.
+- A file's name has its recipe's checksum, so a later search adds to a folder. If a different
+  recipe or picture has that name, such as one that was edited, it adds -2, -3 and so on.
 - `grow` replaces the picture at `--out`, but refuses to write over the recipe that it's reading.
 - The spec gives no limits. The ranges in `find --help` keep the arithmetic in range. A strip is held
   in memory, at about four bytes a pixel while it's written.

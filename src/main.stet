@@ -70,21 +70,31 @@ type Failure { problem: Problem, message: Text }
 fn recipe_path(folder: Path, name: Str) -> Path { "{folder}/{name}.json" }
 fn picture_path(folder: Path, name: Str) -> Path { "{folder}/{name}.ppm" }
 
+fn is_taken(path: Path, contents: [u8]) -> Bool { io.exists(path) and io.read(path) != contents }
+
 // Returns false if the file has other contents, which it leaves alone.
 fn save_unless_taken(path: Path, contents: [u8]) -> Bool {
-  var is_saved = false
-  io.update(path, had => {
-    kept = had else contents
-    is_saved = kept == contents
-    copy kept
-  })
+  claim before io.save_new(made, written, _) { identical(made, path) and written == contents }
+  claim if succeeds and result {
+    io.save_new returned _
+      or any io.read(checked, _) returned had { identical(checked, path) and had == contents }
+  }
 
-  is_saved
+  io.save_new(path, contents) catch io.Error { reason: :exists, .. } {
+    if io.read(path) != contents { return false }
+
+    // The search that wrote it may have stopped before it was durable.
+    io.sync(path)
+    io.sync_parent(path)
+  }
+
+  true
 }
 
 // Names come from the recipe's checksum, so that searches can share a folder. Even so, a name can
-// be taken, most likely by this recipe after a designer has edited it. Returns the name.
-fn save_recipe(saved: Recipe, texture: Texture, folder: Path) -> Text {
+// be taken, most likely by this recipe or its picture after a designer has edited it. Returns the
+// first name that's free for both.
+fn save_recipe(saved: Recipe, picture: [u8], texture: Texture, folder: Path) -> Text {
   claim if succeeds {
     any save_unless_taken(path, written) returned true {
       identical(path, recipe_path(folder, result)) and written == saved.encode().bytes
@@ -94,7 +104,8 @@ fn save_recipe(saved: Recipe, texture: Texture, folder: Path) -> Text {
   contents = saved.encode()
   usual_name = "{texture.name}-{crc.crc32(0, contents).hex(8)}"
   var name = usual_name, number = 1
-  while not save_unless_taken(recipe_path(folder, name), contents) {
+  while is_taken(picture_path(folder, name), picture)
+      or not save_unless_taken(recipe_path(folder, name), contents) {
     number += 1
     name = "{usual_name}-{number}"
   }
@@ -102,27 +113,35 @@ fn save_recipe(saved: Recipe, texture: Texture, folder: Path) -> Text {
   name
 }
 
+// Fails if something else has taken the name since `save_recipe` chose it.
+fn save_picture(path: Path, picture: [u8]) {
+  claim if succeeds { save_unless_taken(path, picture) returned true }
+
+  if not save_unless_taken(path, picture) { fail io.error(path, :exists) }
+}
+
 // Returns the name that the picture shares with its recipe.
 fn save(found: Border, palette: Palette, folder: Path) -> Text {
   // A picture is only written once a recipe that grows it has been saved under the same name.
-  claim before io.save(path, written, _) {
-    any save_recipe(kept, _, kept_in) returned kept_as {
+  claim before save_picture(path, written) {
+    any save_recipe(kept, _, _, kept_in) returned kept_as {
       identical(path, picture_path(kept_in, kept_as))
         and written == ppm.encode(kept.plan.grow(), kept.palette)
     }
   }
 
-  claim never uses files except [save_recipe, io.save]
+  claim never uses files except [save_recipe, save_picture]
   claim if succeeds {
-    any io.save(path, written, _) returned _ {
+    any save_picture(path, written) returned _ {
       identical(path, picture_path(folder, result))
         and written == ppm.encode(found.picture, palette)
     }
   }
 
   saved = Recipe { note: found.measured.describe(), palette, plan: found.plan }
-  name = save_recipe(saved, found.measured.likeness, folder)
-  io.save(picture_path(folder, name), ppm.encode(found.picture, palette))
+  picture = ppm.encode(found.picture, palette)
+  name = save_recipe(saved, picture, found.measured.likeness, folder)
+  save_picture(picture_path(folder, name), picture)
   name
 }
 

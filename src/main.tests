@@ -210,6 +210,13 @@ test "a border takes the first name that fits it, and changes nothing else in th
   expect Map.of(io.list_names("."), file => (file, io.read("./{file}"))) == expected
 }
 
+test "a picture that appears after its name was chosen is kept, and reported"
+    with Fs, Disk, FileInfo, FileControl = FakeDisk.new() {
+  io.save("late.ppm", "theirs")
+  expect save_picture("late.ppm", "ours") fails io.Error { reason: :exists, .. }
+  expect io.read_text("late.ppm") == "theirs"
+}
+
 fn count_saved(extension: Str) -> Int {
   io.list_names(".").count(name => name.ends_with(extension))
 }
