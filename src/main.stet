@@ -145,6 +145,14 @@ fn save(found: Border, palette: Palette, folder: Path) -> Text {
   name
 }
 
+spec fn has_saved_all() -> Bool {
+  any search.find(_, _, _) returned picked {
+    every found in picked {
+      any save(saved, _, _) returned _ { identical(saved, found) }
+    }
+  }
+}
+
 fn find(options: Find) {
   // A search only adds files. None of these calls can replace or remove one.
   claim never uses files except [files.read, io.make_folders, io.save_new, io.sync, io.sync_parent]
@@ -156,6 +164,12 @@ fn find(options: Find) {
       and palette.pigment == options.pigment
       and palette.ground == options.ground
   }
+
+  // Printing can end the program, as after `| head`, so it waits until every border is saved.
+  claim before io.with_stdout(_) { has_saved_all() }
+  claim never uses Console except [io.with_stdout]
+  claim never uses Stdout except [io.with_stdout]
+  claim if succeeds { has_saved_all() }
 
   Find { texture, size, darkness, width, height, pigment, ground, keep, seed, attempts, runs, .. } =
     options
