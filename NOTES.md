@@ -39,6 +39,7 @@
   attempts. Otherwise the results would be near copies of each other.
 - A file's name has its recipe's checksum, so a later search adds to a folder. If a different
   recipe or picture has that name, such as one that was edited, it adds -2, -3 and so on.
+- If a search can't write one of its borders, it stops and lists nothing. Those before it stay saved.
 - `grow` replaces the picture at `--out`, but refuses to write over the recipe that it's reading.
 - The spec gives no limits. The ranges in `find --help` keep the arithmetic in range. A strip is held
   in memory, at about four bytes a pixel while it's written.

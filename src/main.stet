@@ -182,10 +182,17 @@ fn find(options: Find) {
     fail Failure { problem: :no_border, message: "no run grew {texture.name}. {advice}" }
   }
 
-  for found in borders {
+  var listing = ""
+  for place, found in borders {
+    invariant every done in 0..place {
+      any save(saved, _, _) returned _ { identical(saved, borders[done]) }
+    }
+
     name = save(found, Palette { pigment, ground }, options.out.path())
-    Console.print("{name}.ppm: {found.measured.describe()}")
+    listing.add("{name}.ppm: {found.measured.describe()}\n")
   }
+
+  io.with_stdout(add => add(listing))
 
   if borders.size < keep {
     io.print_error("seashell: found only {borders.size} of {keep}. Try more --attempts.")
