@@ -1,3 +1,4 @@
+import tasks
 import ./reading
 import ./shapes { Texture }
 
@@ -45,4 +46,12 @@ test "a strip that's too small for any mark has no matches" {
     quick,
     1,
   ).is_empty()
+}
+
+test "a search doesn't hold a picture for each of its attempts" {
+  // 600 pictures of 7,200 pixels would take over 4 MB.
+  wanted = Request { ..small(:dots), width: 120, height: 60 }
+  effort = Effort { ..quick, attempts: 600, runs: 2 }
+  found = tasks.isolated(limits: tasks.Limits { memory: 1 << 20 }, () => find(wanted, effort, 1))
+  expect found.size == 1
 }
