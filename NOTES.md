@@ -42,4 +42,4 @@
 - If a search can't write one of its borders, it stops and lists nothing. Those before it stay saved.
 - `grow` replaces the picture at `--out`, but refuses to write over the recipe that it's reading.
 - The spec gives no limits. The ranges in `find --help` keep the arithmetic in range. A strip is held
-  in memory, at about four bytes a pixel while it's written.
+  in memory, at about four bytes a pixel while it's written. A search holds one for each core.

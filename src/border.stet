@@ -1,16 +1,14 @@
-// A run that survived: its plan, the picture that grew from it, and what that picture measures.
+// A run that survived: its plan, and what the picture that grows from it measures.
 import ./growth { Plan }
 import ./reading { Reading }
 import ./strip { Strip }
 
-pub type Border {
-  pub readonly plan: Plan,
-  pub readonly picture: Strip,
-  pub readonly measured: Reading,
-}
-  claim @picture == @plan.grow()
-  claim @picture.is_patterned()
-  claim reading.measure(@picture) is some(again) and identical(again, @measured)
+pub type Border { pub readonly plan: Plan, pub readonly measured: Reading }
+  claim @plan.grow().is_patterned()
+  claim reading.measure(@plan.grow()) is some(again) and identical(again, @measured)
+
+// The picture is grown again and not kept, since a search holds a border for every attempt.
+pub fn Border.picture(self) -> Strip { @plan.grow() }
 
 // Returns none if the run goes blank or solid, or is nothing like any texture.
 pub fn grow(plan: Plan) -> Border? {
@@ -22,5 +20,5 @@ pub fn grow(plan: Plan) -> Border? {
   if picture.dud() is not none { return none }
 
   measured = try reading.measure(picture)
-  Border { plan, picture, measured }
+  Border { plan, measured }
 }

@@ -134,12 +134,12 @@ fn save(found: Border, palette: Palette, folder: Path) -> Text {
   claim if succeeds {
     any save_picture(path, written) returned _ {
       identical(path, picture_path(folder, result))
-        and written == ppm.encode(found.picture, palette)
+        and written == ppm.encode(found.picture(), palette)
     }
   }
 
   saved = Recipe { note: found.measured.describe(), palette, plan: found.plan }
-  picture = ppm.encode(found.picture, palette)
+  picture = ppm.encode(found.picture(), palette)
   name = save_recipe(saved, picture, found.measured.likeness, folder)
   save_picture(picture_path(folder, name), picture)
   name
@@ -157,10 +157,10 @@ fn find(options: Find) {
   // A search only adds files. None of these calls can replace or remove one.
   claim never uses files except [files.read, io.make_folders, io.save_new, io.sync, io.sync_parent]
 
-  claim before save(saved, _, _) { reading.measure(saved.picture)?.label() == options.texture }
+  claim before save(saved, _, _) { reading.measure(saved.picture())?.label() == options.texture }
   claim before save(saved, palette, _) {
-    saved.picture.width == options.width
-      and saved.picture.rows.size == options.height
+    saved.picture().width == options.width
+      and saved.picture().rows.size == options.height
       and palette.pigment == options.pigment
       and palette.ground == options.ground
   }

@@ -95,7 +95,7 @@ test "find lists and saves just what its options ask for, closest first" with sc
       name = line.cut('.').0
       note = borders[place].measured.describe()
       expect line == "{name}.ppm: {note}"
-      expect read_file_bytes("out/{name}.ppm") == ppm.encode(borders[place].picture, palette)
+      expect read_file_bytes("out/{name}.ppm") == ppm.encode(borders[place].picture(), palette)
       expect read_file("out/{name}.json")
         == Recipe { note, palette, plan: borders[place].plan }.encode()
     }
