@@ -117,3 +117,17 @@ test "each mark has to overlap its ideal shape by 75%" {
   expect texture_of((x, y) => 49.0 <= x * x + y * y <= 420.0) == :dots
   expect texture_of((x, y) => 64.0 <= x * x + y * y <= 420.0) is none
 }
+
+// A triangle 20 rows high, with its tip cut level and its two bottom corners cut off.
+fn blunt_tent(half_base: Int, half_tip: Int) -> Shape? {
+  shape_of(
+    (x, y) => 0 <= y < 20
+      and 20 * x.abs() <= 20 * half_base - (half_base - half_tip) * y
+      and x.abs() <= half_base - 2 * (4 - y)
+  )
+}
+
+test "a mark that could be a tent or a dot is the one that it overlaps more" {
+  expect blunt_tent(12, 2)?.texture == :dots   // 76.3% a dot, and 75.8% a tent.
+  expect blunt_tent(14, 3)?.texture == :tents  // 76.5% a tent, and 75.8% a dot.
+}
