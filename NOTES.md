@@ -5,6 +5,17 @@
   a patch's edge at the join, so with a short `warm_up` the tone changes more often there. Rule 2
   wins, and it grows as it always did. Adding `"first_patch": "anywhere"` to its plan, as `find`
   does, turns the same picture round the ring by a seeded amount.
+- Is a run blank if it only ends between two rows of marks? Here it is, so `grow` refuses some edited
+  heights of a healthy recipe: 51 of the 240 from 80 to 319, for one border of `find dots --darkness
+  15 --width 200`. The alternative is to grow a little further and see if the pattern comes back,
+  which would also change what searches find.
+- Should one or two stripes in a repeat earn the label? A stripe that winds round the ring is one
+  mark, however often it crosses the picture, and a label needs three. So `find stripes --width 200
+  --darkness 20` gives three stripes that are about 40% dark, and `--width 100` gives one border of
+  16 px stripes when 24 were wanted. The alternative is to count each crossing.
+- Are rows of diagonal dashes stripes? They are here if each is four times as long as it's wide, and
+  they can come first on a narrow strip, as in `find stripes --width 100 --height 2000`. The
+  alternative is to require that a stripe runs from the bottom to the top.
 - The spec doesn't say what size and darkness measure. Here size is pixels across one mark, and
   darkness is the share of the strip that has pigment, not the shade of that pigment.
 - It doesn't say whether pale marks on a dark ground count. They do here, as on a marbled cone
@@ -27,6 +38,10 @@
 - A label needs three marks of one shape and tone, which make up 60% of that tone's area and overlap
   their ideal shapes by 86%. Small marks that the top or bottom has cut are left out of that area,
   up to the area of the marks that count.
+- A strip has one label at most. The shape and tone with the highest share times overlap is the only
+  one that can earn it, even if another is within those limits.
+- Rarely, the same pattern cut at another column counts a mark more or fewer, or reads as the other
+  tone. That can happen when a mark goes all the way round, or a measurement is on a limit or a tie.
 - Only whole tents and dots are counted. A stripe slopes at 25 to 65 degrees, and is at least four
   times as long as it's wide. A tent's sides lean opposite ways at 33 to 75 degrees. A dot is within
   15 degrees of upright, and at most 1.35 times as long as it's wide. Each mark has at least three
