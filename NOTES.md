@@ -1,25 +1,10 @@
 # Notes
 
 ## Open questions
-- Rules 1 and 2 conflict for a recipe that was saved without `first_patch`. Its first ring always has
-  a patch's edge at the join, so with a short `warm_up` the tone changes more often there. Rule 2
-  wins, and it grows as it always did. Adding `"first_patch": "anywhere"` to its plan, as `find`
-  does, turns the same picture round the ring by a seeded amount.
 - Is a run blank if it only ends between two rows of marks? Here it is, so `grow` refuses some edited
   heights of a healthy recipe: 51 of the 240 from 80 to 319, for one border of `find dots --darkness
   15 --width 200`. The alternative is to grow a little further and see if the pattern comes back,
   which would also change what searches find.
-- Should one or two stripes in a repeat earn the label? A stripe that winds round the ring is one
-  mark, however often it crosses the picture, and a label needs three. So `find stripes --width 200
-  --darkness 20` gives three stripes that are about 40% dark, and `--width 100` gives one border of
-  16 px stripes when 24 were wanted. The alternative is to count each crossing.
-- Are rows of diagonal dashes stripes? They are here if each is four times as long as it's wide, and
-  they can come first on a narrow strip, as in `find stripes --width 100 --height 2000`. The
-  alternative is to require that a stripe runs from the bottom to the top.
-- The spec doesn't say what size and darkness measure. Here size is pixels across one mark, and
-  darkness is the share of the strip that has pigment, not the shade of that pigment.
-- It doesn't say whether pale marks on a dark ground count. They do here, as on a marbled cone
-  shell, since dark tents or dots can't cover most of a strip and stay apart.
 
 ## Rules that must always hold
 1. A strip's left and right sides join with no seam.
@@ -34,10 +19,20 @@
 ## Other rules
 - A run has gone blank or solid if under 5% or over 95% of it has pigment, if its last row is all one
   tone, or if rows like that go on for a quarter of its height.
+- A recipe that was saved without `first_patch` keeps its old pixels, so rule 2 wins over rule 1. Its
+  first ring always has a patch's edge at the join, so with a short `warm_up` the tone changes more
+  often there. Adding `"first_patch": "anywhere"` to its plan, as `find` does, turns the same picture
+  round the ring by a seeded amount.
 - The newest row is drawn at the top, so that most tents point up. The top and bottom don't join.
+- Size is pixels across one mark. Darkness is the share of the strip that has pigment, not the shade
+  of that pigment.
+- Pale marks on a dark ground count, as on a marbled cone shell.
 - A label needs three marks of one shape and tone, which make up 60% of that tone's area and overlap
   their ideal shapes by 86%. Small marks that the top or bottom has cut are left out of that area,
   up to the area of the marks that count.
+- A label needs three stripes in a repeat, however often each crosses the picture. So narrow strips
+  can miss badly: `find stripes --width 200 --darkness 20` comes out about 40% dark.
+- Diagonal dashes are stripes if they're long enough. They needn't run from the bottom to the top.
 - A strip has one label at most. The shape and tone with the highest share times overlap is the only
   one that can earn it, even if another is within those limits.
 - Rarely, the same pattern cut at another column counts a mark more or fewer, or reads as the other
