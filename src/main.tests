@@ -3,7 +3,8 @@ import system { FakeDisk }
 import server/scenarios {
   CommandResult, check_concurrent, read_file, read_file_bytes, run_command, write_file,
 }
-import ./samples { ink_on_paper, waves }
+import ./growth { Plan }
+import ./samples { close_dots, cuff, dying, ink_on_paper, spaced_dots, waves }
 
 fn waves_recipe() -> Text { Recipe { palette: ink_on_paper, plan: waves }.encode() }
 
@@ -33,6 +34,53 @@ test "grow discards a run that goes blank or solid" with scenarios {
     expect grow_edited(`"threshold": 500`, `"threshold": 0`)
       == refusal(1, "this recipe's run goes solid")
     expect read_file_bytes("edited.ppm") is none
+  })
+}
+
+test "grow makes a border that ends between two rows of dots" with scenarios {
+  with_tool(() => {
+    write_file("cuff.json", Recipe { palette: ink_on_paper, plan: cuff }.encode())
+    expect run_command("grow cuff.json -o cuff.ppm") == CommandResult {}
+
+    bottom = strip.Strip { width: 200, rows: Plan { ..cuff, height: 160 }.grow().rows[..100] }
+    expect read_file_bytes("cuff.ppm") == ppm.encode(bottom, ink_on_paper)
+  })
+}
+
+// The bytes of these two colors read as # and a period.
+fn grow_as_text(plan: Plan) -> CommandResult {
+  palette = Palette { pigment: colors.rgb('#', '#', '#'), ground: colors.rgb('.', '.', '.') }
+  write_file("plan.json", Recipe { palette, plan }.encode())
+  run_command("grow plan.json -o -")
+}
+
+fn checksum_of_picture(plan: Plan) -> u32 {
+  grown = grow_as_text(plan)
+  expect (grown.exit_code, grown.stderr) == (0, "")
+  crc.crc32(0, grown.stdout)
+}
+
+test "a strip can end in plain rows of either tone, if the pattern comes back" with scenarios {
+  with_tool(() => {
+    expect checksum_of_picture(spaced_dots) == 589994229
+    expect checksum_of_picture(Plan { ..spaced_dots, height: 24, inverted: true }) == 3831408333
+  })
+}
+
+test "three plain rows across the top pass at a height of 13, and fail at 12" with scenarios {
+  with_tool(() => {
+    expect checksum_of_picture(close_dots) == 3299402311
+    expect grow_as_text(Plan { ..close_dots, height: 12, warm_up: 59 })
+      == refusal(1, "this recipe's run goes blank")
+  })
+}
+
+test "a run that dies is refused, unless that's above its last row" with scenarios {
+  with_tool(() => {
+    expect grow_as_text(Plan { ..dying, height: 56 }) == refusal(1, "this recipe's run goes blank")
+    expect grow_as_text(Plan { ..dying, height: 56, inverted: true })
+      == refusal(1, "this recipe's run goes solid")
+    expect checksum_of_picture(dying) == 2196185772
   })
 }
 

@@ -34,6 +34,90 @@ pub const waves = Plan {
   },
 }
 
+// Sparse dots, which end between two of their rows.
+pub const cuff = Plan {
+  width: 200,
+  height: 100,
+  seed: 719428361,
+  warm_up: 190,
+  threshold: 317,
+  inverted: false,
+  first_patch: :anywhere,
+  cells: ring.Settings {
+    urge: 1110,
+    excitation: 283,
+    excitation_reach: 11,
+    lean: 1,
+    inhibition: 190,
+    inhibition_reach: 45,
+    drag: 1051,
+    drag_reach: 25,
+    tiring: 123,
+    recovery: 106,
+    stamina: 848,
+    collapse_reach: 1,
+  },
+}
+
+// Small dots, with a few plain rows after every second row of them.
+pub const spaced_dots = Plan {
+  width: 24,
+  height: 23,
+  seed: 563426103,
+  warm_up: 36,
+  threshold: 380,
+  inverted: false,
+  first_patch: :anywhere,
+  cells: ring.Settings {
+    urge: 1720,
+    excitation: 250,
+    excitation_reach: 2,
+    lean: 0,
+    inhibition: 104,
+    inhibition_reach: 8,
+    drag: 1973,
+    drag_reach: 6,
+    tiring: 660,
+    recovery: 790,
+    stamina: 444,
+    collapse_reach: 1,
+  },
+}
+
+// The last row is the first of three plain ones, and then the dots come back.
+pub const close_dots = Plan {
+  width: 24,
+  height: 13,
+  seed: 66827235,
+  warm_up: 58,
+  threshold: 346,
+  inverted: false,
+  first_patch: :anywhere,
+  cells: ring.Settings {
+    urge: 1250,
+    excitation: 265,
+    excitation_reach: 3,
+    lean: -1,
+    inhibition: 139,
+    inhibition_reach: 9,
+    drag: 1769,
+    drag_reach: 6,
+    tiring: 539,
+    recovery: 736,
+    stamina: 682,
+    collapse_reach: 2,
+  },
+}
+
+// The last row is the last that has any pigment, however long it grows.
+pub const dying = Plan {
+  ..spaced_dots,
+  height: 54,
+  seed: 382,
+  warm_up: 0,
+  cells: ring.Settings { ..spaced_dots.cells, inhibition_reach: 2, drag_reach: 5 },
+}
+
 pub const ink_on_paper = Palette { pigment: colors.rgb(0, 0, 0), ground: colors.rgb(255, 255, 255) }
 
 // Here y counts up from the bottom.
