@@ -4,7 +4,7 @@ import ./reading { Reading }
 import ./strip { Strip }
 
 pub type Border { pub readonly plan: Plan, pub readonly measured: Reading }
-  claim @plan.grow().is_patterned()
+  claim @plan.survives()
   claim reading.measure(@plan.grow()) is some(again) and identical(again, @measured)
 
 // The picture is grown again and not kept, since a search holds a border for every attempt.
@@ -12,8 +12,7 @@ pub fn Border.picture(self) -> Strip { @plan.grow() }
 
 // Returns none if the run goes blank or solid, or is nothing like any texture.
 pub fn grow(plan: Plan) -> Border? {
-  claim (result is not none)
-    == (plan.grow().is_patterned() and reading.measure(plan.grow()) is not none)
+  claim (result is not none) == (plan.survives() and reading.measure(plan.grow()) is not none)
   claim if result is some(found) { found.plan == plan }
 
   picture = plan.grow()

@@ -87,6 +87,23 @@ pub fn Plan.grow(self) -> Strip {
   @grow_from(@first_ring())
 }
 
+// Row `y` has both tones. It may be above the strip's top.
+spec fn Plan.has_pattern_at(self, y: Int) -> Bool {
+  cells = @ring_at(@first_ring(), y)
+  cells.any(cell => cell.activity >= @threshold) and cells.any(cell => cell.activity < @threshold)
+}
+
+// The run hasn't gone blank or solid. If its strip ends in plain rows, the pattern comes back
+// before those and the ones above them add up to a quarter of the height.
+pub spec fn Plan.survives(self) -> Bool {
+  picture = @grow()
+  at_top = strip.plain_rows_below(picture.rows, @height)
+  picture.is_patterned()
+    and (at_top == 0 or any above in 0..@height {
+      4 * (at_top + above) < @height and @has_pattern_at(@height + above)
+    })
+}
+
 // Cutting the first ring at another place only slides the whole picture round. So the pixels that
 // meet at the join would be just the same in the middle of the strip.
 pub proof fn strip_has_no_seam(plan: Plan, turned: [Cell], turn: Int) {

@@ -5,6 +5,7 @@ import crc
 import io
 import system
 import ./border { Border }
+import ./growth { Plan }
 import ./ppm { Palette }
 import ./recipe { Recipe }
 import ./request { Request }
@@ -14,7 +15,9 @@ import ./strip { Side }
 import ./reading
 
 // No command makes a picture of a run that went blank or solid.
-claim before ppm.encode(picture, _) { picture.is_patterned() }
+claim before ppm.encode(picture, _) {
+  any plan: Plan { picture == plan.grow() and plan.survives() }
+}
 
 // So that nothing gets round the claims on `save`, a search writes and removes files nowhere else.
 claim never uses files except [save, grow, io.make_folders]
@@ -202,8 +205,13 @@ fn find(options: Find) {
 fn grow(file: cli.File, options: Grow) {
   claim before ppm.encode(grown, palette) {
     any recipe.decode(_) returned read_back {
-      grown == read_back.plan.grow() and palette == read_back.palette
+      grown == read_back.plan.grow() and palette == read_back.palette and read_back.plan.survives()
     }
+  }
+
+  // A run is only refused if it went blank or solid.
+  claim if fails Failure { problem: :no_border, .. } {
+    any recipe.decode(_) returned read_back { not read_back.plan.survives() }
   }
 
   saved = recipe.decode(io.read(file.path())) catch e {

@@ -3,7 +3,7 @@ import system { FakeDisk }
 import server/scenarios {
   CommandResult, check_concurrent, read_file, read_file_bytes, run_command, write_file,
 }
-import ./growth { Plan }
+import ./ring
 import ./samples { close_dots, cuff, dying, ink_on_paper, spaced_dots, waves }
 
 fn waves_recipe() -> Text { Recipe { palette: ink_on_paper, plan: waves }.encode() }
@@ -82,6 +82,66 @@ test "a run that dies is refused, unless that's above its last row" with scenari
       == refusal(1, "this recipe's run goes solid")
     expect checksum_of_picture(dying) == 2196185772
   })
+}
+
+// A slow model, which says "blank", "solid" or neither. A taller strip has the rows above the top.
+fn model_refusal(plan: Plan) -> Text? {
+  rows = Plan { ..plan, height: 2 * plan.height }.grow().rows
+  inked = rows[..plan.height].sum(row => row.count(pixel => pixel))
+  if 100 * inked < 5 * plan.width * plan.height { return "blank" }
+  if 100 * inked > 95 * plan.width * plan.height { return "solid" }
+
+  // The word comes from the row that makes a stretch too long, or the last row if that's lower.
+  for start in 0..plan.height {
+    stretch = rows[start..][..plan.height.ceil_div(4)]
+    if stretch.all(row => row.all(pixel => pixel == row[0])) {
+      return if rows[min(start + stretch.size, plan.height) - 1][0] { "solid" } else { "blank" }
+    }
+  }
+
+  none
+}
+
+// From its 32nd row on, the whole ring is pale and dark by turns.
+const flashing = Plan {
+  ..spaced_dots,
+  warm_up: 0,
+  cells: ring.Settings {
+    ..spaced_dots.cells,
+    excitation_reach: 1,
+    inhibition: 60,
+    drag: 500,
+    drag_reach: 4,
+    stamina: 0,
+  },
+}
+
+// It has stretches of up to ten plain rows, some with rows of both tones, and then comes back.
+const faltering = Plan {
+  ..flashing,
+  cells: ring.Settings {
+    ..flashing.cells,
+    excitation_reach: 4,
+    inhibition: 40,
+    drag: 1200,
+    drag_reach: 0,
+    stamina: 100,
+  },
+}
+
+test "at any height, a run is refused just if it goes blank or solid" with scenarios {
+  base = each(spaced_dots, close_dots, dying, flashing, faltering)
+  inverted = each(false, true)
+  with_tool(
+    () => for height in 1..=80 {
+      plan = Plan { ..base, height, inverted }
+      grown = grow_as_text(plan)
+      match model_refusal(plan) {
+        some(word) => expect grown == refusal(1, "this recipe's run goes {word}")
+        none => expect (grown.exit_code, grown.stderr) == (0, "")
+      }
+    }
+  )
 }
 
 test "grow says what's wrong with a recipe" with scenarios {

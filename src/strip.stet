@@ -15,18 +15,16 @@ pub fn Strip.inked_area(self) -> Int { @rows.sum(row => row.count(pixel => pixel
 
 fn is_plain(row: [Bool]) -> Bool { not (row.has(true) and row.has(false)) }
 
-spec fn has_both_tones(row: [Bool]) -> Bool { row.has(true) and row.has(false) }
+pub spec fn has_both_tones(row: [Bool]) -> Bool { row.has(true) and row.has(false) }
 
-// The pattern covers 5% to 95% of the strip, lasts to the final row, and never stops for a quarter
-// of the height.
+// The pattern covers 5% to 95% of the strip, and never stops in it for a quarter of the height.
 pub spec fn Strip.is_patterned(self) -> Bool {
   inked = @rows.sum(row => row.count(pixel => pixel))
   5 * @width * @rows.size <= 100 * inked <= 95 * @width * @rows.size
-    and has_both_tones(@rows[@rows.size - 1])
     and every end in 1..=@rows.size { 4 * plain_rows_below(@rows, end) < @rows.size }
 }
 
-spec fn plain_rows_below(rows: [List<Bool>], end: Int) -> Int {
+pub spec fn plain_rows_below(rows: [List<Bool>], end: Int) -> Int {
   require 0 <= end <= rows.size
   decreases end
 
