@@ -1,15 +1,13 @@
 # Notes
 
 ## Open questions
-- Is a run blank if it only ends between two rows of marks? Here it is, so `grow` refuses some edited
-  heights of a healthy recipe: 51 of the 240 from 80 to 319, for one border of `find dots --darkness
-  15 --width 200`. The alternative is to grow a little further and see if the pattern comes back,
-  which would also change what searches find.
+None.
 
 ## Rules that must always hold
 1. A strip's left and right sides join with no seam.
 2. A recipe always grows the same strip again, pixel for pixel, by whole-number arithmetic.
-3. I'm never given a run that went blank or solid.
+3. I'm never given a run that went blank or solid, and a run isn't refused just because its last row
+   is plain.
 4. A strip's label, size and darkness are measured from its picture, whatever I asked for, and a
    search only gives me strips with the label that I asked for.
 5. No closer match is thrown away to keep a worse one.
@@ -17,8 +15,11 @@
 7. A search never replaces or removes a file of mine.
 
 ## Other rules
-- A run has gone blank or solid if under 5% or over 95% of it has pigment, if its last row is all one
-  tone, or if rows like that go on for a quarter of its height.
+- A run has gone blank or solid if under 5% or over 95% of its strip has pigment, or if an unbroken
+  stretch of plain rows is a quarter of its height or more. A plain row is all one tone, and a
+  stretch can have rows of both.
+- If the last row is plain, its stretch includes the plain rows that would grow next, above the top.
+  Those are never drawn or measured. If the last row isn't plain, nothing above it matters.
 - A recipe that was saved without `first_patch` keeps its old pixels, so rule 2 wins over rule 1. Its
   first ring always has a patch's edge at the join, so with a short `warm_up` the tone changes more
   often there. Adding `"first_patch": "anywhere"` to its plan, as `find` does, turns the same picture

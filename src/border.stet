@@ -15,9 +15,7 @@ pub fn grow(plan: Plan) -> Border? {
   claim (result is not none) == (plan.survives() and reading.measure(plan.grow()) is not none)
   claim if result is some(found) { found.plan == plan }
 
-  picture = plan.grow()
-  if picture.dud() is not none { return none }
-
+  picture = plan.grow_or_discard() catch _ { return none }
   measured = try reading.measure(picture)
   Border { plan, measured }
 }

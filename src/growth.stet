@@ -50,10 +50,18 @@ spec fn Plan.lays(self, cells: [Cell], row: [Bool]) -> Bool {
   }
 }
 
-fn Plan.grow_from(self, first: [Cell]) -> Strip {
+fn Plan.row_of(self, cells: [Cell]) -> List<Bool> {
+  cells.map(cell => (cell.activity >= @threshold) != @inverted)
+}
+
+// A strip, and the ring that laid its last row.
+data Run { picture: Strip, last_ring: List<Cell> }
+
+fn Plan.grow_from(self, first: [Cell]) -> Run {
   require first.size == @width
-  claim result.width == @width and result.rows.size == @height
-  claim every y in 0..@height { @lays(@ring_at(first, y), result.rows[y]) }
+  claim result.picture.width == @width and result.picture.rows.size == @height
+  claim every y in 0..@height { @lays(@ring_at(first, y), result.picture.rows[y]) }
+  claim result.last_ring == @ring_at(first, @height - 1)
 
   var cells = copy first, rows = List<List<Bool>>()
   for steps in 0..@warm_up {
@@ -70,10 +78,10 @@ fn Plan.grow_from(self, first: [Cell]) -> Strip {
     invariant every done in 0..y { @lays(@ring_at(first, done), rows[done]) }
 
     cells = ring.step(cells, @cells)
-    rows.push(cells.map(cell => (cell.activity >= @threshold) != @inverted))
+    rows.push(@row_of(cells))
   }
 
-  Strip { width: @width, rows }
+  Run { picture: Strip { width: @width, rows }, last_ring: cells }
 }
 
 pub fn Plan.grow(self) -> Strip {
@@ -84,7 +92,7 @@ pub fn Plan.grow(self) -> Strip {
   // Each row shows the ring one step on from the row before.
   claim every y in 0..@height { @lays(@ring_at(@first_ring(), y), result.rows[y]) }
 
-  @grow_from(@first_ring())
+  @grow_from(@first_ring()).picture
 }
 
 // Row `y` has both tones. It may be above the strip's top.
@@ -97,11 +105,41 @@ spec fn Plan.has_pattern_at(self, y: Int) -> Bool {
 // before those and the ones above them add up to a quarter of the height.
 pub spec fn Plan.survives(self) -> Bool {
   picture = @grow()
-  at_top = strip.plain_rows_below(picture.rows, @height)
+  first_plain = @height - strip.plain_rows_below(picture.rows, @height)
   picture.is_patterned()
-    and (at_top == 0 or any above in 0..@height {
-      4 * (at_top + above) < @height and @has_pattern_at(@height + above)
-    })
+    and (first_plain == @height
+      or any y in @height..2 * @height { @has_pattern_at(y) and 4 * (y - first_plain) < @height })
+}
+
+// Fails with a `Dud` if the run goes blank or solid.
+pub fn Plan.grow_or_discard(self) -> Strip {
+  claim never panics
+  claim terminates
+  claim succeeds == @survives()
+  claim if succeeds { result == @grow() }
+
+  Run { picture, last_ring } = @grow_from(@first_ring())
+  if picture.dud() is some(dud) { fail dud }
+
+  first_plain = @height - picture.plain_rows_at_top()
+  prove picture == @grow()
+  prove first_plain == @height - strip.plain_rows_below(@grow().rows, @height)
+  if first_plain == @height { return picture }
+
+  // The strip may only have ended between two rows of marks, so see what would grow next.
+  var cells = last_ring, y: Int = @height
+  while 4 * (y - first_plain) < @height {
+    invariant cells == @ring_at(@first_ring(), y - 1)
+    invariant every done in @height..y { not @has_pattern_at(done) }
+
+    cells = ring.step(cells, @cells)
+    prove @height <= y < 2 * @height
+    prove @has_pattern_at(y) == not strip.is_plain(@row_of(cells))
+    if not strip.is_plain(@row_of(cells)) { return picture }
+    y += 1
+  }
+
+  fail strip.dud_like(picture.rows[@height - 1])
 }
 
 // Cutting the first ring at another place only slides the whole picture round. So the pixels that
@@ -110,7 +148,8 @@ pub proof fn strip_has_no_seam(plan: Plan, turned: [Cell], turn: Int) {
   require ring.is_turned(plan.first_ring(), turned, turn)
   claim every y in 0..plan.height {
     every x in 0..plan.width {
-      plan.grow_from(turned).rows[y][x] == plan.grow().rows[y][(x + turn).floor_mod(plan.width)]
+      plan.grow_from(turned).picture.rows[y][x]
+        == plan.grow().rows[y][(x + turn).floor_mod(plan.width)]
     }
   } by {
     ring.never_grows_a_seam(plan.first_ring(), turned, turn, plan.cells, plan.warm_up + y + 1)

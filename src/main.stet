@@ -218,8 +218,7 @@ fn grow(file: cli.File, options: Grow) {
     fail Failure { problem: :bad_input, message: "can't read the recipe: {e}" }
   }
 
-  picture = saved.plan.grow()
-  if picture.dud() is some(dud) {
+  picture = saved.plan.grow_or_discard() catch dud {
     fail Failure { problem: :no_border, message: "this recipe's run goes {dud.name}" }
   }
 

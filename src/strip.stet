@@ -13,9 +13,14 @@ pub fn Strip.height(self) -> Side { @rows.size }
 pub fn Strip.area(self) -> Int { @width * @height() }
 pub fn Strip.inked_area(self) -> Int { @rows.sum(row => row.count(pixel => pixel)) }
 
-fn is_plain(row: [Bool]) -> Bool { not (row.has(true) and row.has(false)) }
+pub fn is_plain(row: [Bool]) -> Bool { not (row.has(true) and row.has(false)) }
 
-pub spec fn has_both_tones(row: [Bool]) -> Bool { row.has(true) and row.has(false) }
+// What a run has gone, if it's discarded at this plain row.
+pub fn dud_like(row: [Bool]) -> Dud {
+  if row[0] { :solid } else { :blank }
+}
+
+spec fn has_both_tones(row: [Bool]) -> Bool { row.has(true) and row.has(false) }
 
 // The pattern covers 5% to 95% of the strip, and never stops in it for a quarter of the height.
 pub spec fn Strip.is_patterned(self) -> Bool {
@@ -31,8 +36,22 @@ pub spec fn plain_rows_below(rows: [List<Bool>], end: Int) -> Int {
   if end == 0 or has_both_tones(rows[end - 1]) { 0 } else { 1 + plain_rows_below(rows, end - 1) }
 }
 
-// A few plain rows are allowed, since they can lie between rows of dots. The last row isn't one of
-// those: nothing after it would show that the pattern came back.
+pub fn Strip.plain_rows_at_top(self) -> Int {
+  claim result == plain_rows_below(@rows, @rows.size)
+
+  var count = 0
+  while count < @height() and is_plain(@rows[@height() - 1 - count]) {
+    invariant plain_rows_below(@rows, @rows.size)
+      == count + plain_rows_below(@rows, @rows.size - count)
+
+    count += 1
+  }
+
+  count
+}
+
+// A few plain rows are allowed, since they can lie between rows of dots. Pixels can't show whether
+// the pattern comes back after the last row, so `Plan.grow_or_discard` checks that as well.
 pub fn Strip.dud(self) -> Dud? {
   claim (result is none) == @is_patterned()
 
@@ -44,7 +63,6 @@ pub fn Strip.dud(self) -> Dud? {
   for y, row in @rows {
     invariant plain_rows == plain_rows_below(@rows, y)
     invariant every end in 1..=y { 4 * plain_rows_below(@rows, end) < @rows.size }
-    invariant if y == @rows.size { has_both_tones(@rows[y - 1]) }
 
     if not is_plain(row) {
       plain_rows = 0
@@ -52,9 +70,7 @@ pub fn Strip.dud(self) -> Dud? {
     }
 
     plain_rows += 1
-    if plain_rows * 4 >= @height() or y == @height() - 1 {
-      return if row[0] { :solid } else { :blank }
-    }
+    if plain_rows * 4 >= @height() { return dud_like(row) }
   }
 
   none
