@@ -1,5 +1,6 @@
 #!/usr/bin/env python3
 """Small tents come without blots, which are squares of one tone that are far larger than a tent."""
+import json
 import os
 import re
 import subprocess
@@ -39,6 +40,28 @@ def find_tents(options):
         for name, size, darkness in re.findall(r"(\S+)\.ppm: .* (\d+) px .* (\d+)% dark", listing)
     ]
 
+
+def settled_square(name):
+    """Returns the largest square that the same recipe grows a thousand rows later."""
+    recipe = json.loads(Path(f"out/{name}.json").read_text())
+    recipe["plan"]["warm_up"] += 1000
+    Path("later.json").write_text(json.dumps(recipe))
+    return largest_square(run("grow later.json -o -"))
+
+
+# Each size has a seed of its own, and a search that's too brief to weed blots out. Sparse tents
+# have wide gaps all the way up, and those aren't blots.
+blotted = []
+for size in range(3, 24):
+    darkness = [20, 35, 50, 65, 80][size % 5]
+    brief = f"--seed {size} --attempts 8 --runs 20 --keep 8"
+    borders = find_tents(f"--size {size} --darkness {darkness} {brief}")
+    assert len(borders) >= 3, (size, borders)
+    for found in borders:
+        if found.square >= 2 * size and found.square >= 2 * settled_square(found.name):
+            blotted.append((size, found))
+
+assert not blotted, f"{len(blotted)} borders have blots: {blotted}"
 
 for size, darkness in [(5, 50), (5, 35), (10, 50)]:
     borders = find_tents(f"--size {size} --darkness {darkness}")
