@@ -83,6 +83,18 @@ fn enlarged(cells: Settings, percent: Int) -> Settings {
   }
 }
 
+// Tents spread sideways from the few places where they first catch, by about a cell in each row,
+// whatever their size. Any gap that's still open at the first row is drawn as a large triangle. In
+// this many rows, they can spread from one place all the way round a ring of the default width.
+const spreading_rows = 300
+
+// Larger marks take longer to settle. Large tents can do without `spreading_rows`, since a gap
+// seldom stands out among them, and it would slow a default search by over a third.
+fn warm_up(wanted: Request, edit rng: Rng) -> u16 {
+  if wanted.texture == :tents and wanted.size < base_size { return spreading_rows }
+  u16(rng.between(3 * wanted.size, 8 * wanted.size))
+}
+
 // The strip has the sides that were asked for, and its start doesn't favor the join.
 pub spec fn suits(plan: Plan, wanted: Request) -> Bool {
   plan.width == wanted.width and plan.height == wanted.height and plan.first_patch == :anywhere
@@ -102,7 +114,7 @@ pub fn fresh(wanted: Request, edit rng: Rng) -> Plan {
     width: wanted.width,
     height: wanted.height,
     seed: u32.wrap(rng.next()),
-    warm_up: u16(rng.between(3 * wanted.size, 8 * wanted.size)),
+    warm_up: warm_up(wanted, edit rng),
     threshold: low_between(edit rng, 1, 700),
     // Tents are usually the resting cells, and other marks the active ones.
     inverted: wants_pale_marks != (wanted.texture == :tents),
