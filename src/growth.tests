@@ -1,5 +1,5 @@
 import crc
-import ./samples { waves }
+import ./samples { spaced_dots, waves }
 
 test "a plan always grows the same strip, and another seed grows another" {
   expect waves.grow() == waves.grow()
@@ -10,6 +10,11 @@ test "a taller strip carries on from a shorter one, and warming up only hides ro
   tall = Plan { ..waves, height: 50 }.grow()
   expect tall.rows[..40] == waves.grow().rows
   expect tall.rows[10..] == Plan { ..waves, warm_up: 110 }.grow().rows
+}
+
+test "the pattern can come back above the greatest height that a strip can have" {
+  picture = Plan { ..spaced_dots, height: 65_535, warm_up: 65_534 }.grow_or_discard()
+  expect picture.height() == 65_535 and picture.plain_rows_at_top() == 1
 }
 
 test "inverting swaps pigment and bare shell" {
