@@ -4,28 +4,41 @@
 None.
 
 ## Rules that must always hold
-1. A strip's left and right sides join with no seam.
-2. A recipe always grows the same strip again, pixel for pixel, by whole-number arithmetic.
+1. A strip's left and right sides join with no seam, whether or not its edges are finished.
+2. A recipe always grows the same strip again, pixel for pixel and bands included, by whole-number
+   arithmetic.
 3. I'm never given a run that went blank or solid, and a run isn't refused just because its last row
    is plain.
-4. A strip's label, size and darkness are measured from its picture, whatever I asked for, and a
+4. A strip's label, size and darkness are measured from its field alone, whatever I asked for, and a
    search only gives me strips with the label that I asked for.
 5. No closer match is thrown away to keep a worse one.
 6. A search never leaves me a picture without its recipe.
 7. A search never replaces or removes a file of mine.
+8. With `--whole`, no mark of the listed tone touches the field's top or bottom row.
+9. Dropping removes a cut mark entirely, and changes nothing else.
 
 ## Other rules
-- A run has gone blank or solid if under 5% or over 95% of its strip has pigment, or if an unbroken
-  stretch of plain rows is a quarter of its height or more. A plain row is all one tone, and a
-  stretch can have rows of both.
+- The field is the plan's rows, after any dropping and without any bands. A mark is cut if it has a
+  pixel in the top or bottom grown row, whatever its shape. Its pixels connect by their sides and
+  across the join, but not by their corners.
+- A run has gone blank or solid if, as grown, under 5% or over 95% of it has pigment, or if an
+  unbroken stretch of plain rows is a quarter of its height or more. A plain row is all one tone, and
+  a stretch can have rows of both.
 - If the last row is plain, its stretch includes the plain rows that would grow next, above the top.
   Those are never drawn or measured. If the last row isn't plain, nothing above it matters.
+- A run that passes as grown has still gone blank or solid if its field breaks the same limits. That
+  check counts no rows above the top. Bands count in neither.
+- A recipe is bad if it has an unknown key or tone, a band of under one row, or a whole picture that's
+  taller than 65535 rows.
+- A search with `--whole` discards a run whose field is listed in the tone that it didn't drop.
+- `find` refuses `--whole` with stripes, bands that leave no row to grow, and an empty or malformed
+  `--bands`, before it makes the folder. It only saves `edges` if it has `--whole` or `--bands`.
 - A recipe that was saved without `first_patch` keeps its old pixels, so rule 2 wins over rule 1. Its
   first ring always has a patch's edge at the join, so with a short `warm_up` the tone changes more
   often there. Adding `"first_patch": "anywhere"` to its plan, as `find` does, turns the same picture
   round the ring by a seeded amount.
 - The newest row is drawn at the top, so that most tents point up. The top and bottom don't join.
-- Size is pixels across one mark. Darkness is the share of the strip that has pigment, not the shade
+- Size is pixels across one mark. Darkness is the share of the field that has pigment, not the shade
   of that pigment.
 - Pale marks on a dark ground count, as on a marbled cone shell.
 - A label needs three marks of one shape and tone, which make up 60% of that tone's area and overlap
