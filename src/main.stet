@@ -16,7 +16,7 @@ import ./reading
 
 // No command makes a picture of a run that went blank or solid.
 claim before ppm.encode(picture, _) {
-  any plan: Plan { picture == plan.grow() and plan.survives() }
+  any source: Recipe { picture == source.grow() and source.survives() }
 }
 
 // So that nothing gets round the claims on `save`, a search writes and removes files nowhere else.
@@ -129,7 +129,7 @@ fn save(found: Border, palette: Palette, folder: Path) -> Text {
   claim before save_picture(path, written) {
     any save_recipe(kept, _, _, kept_in) returned kept_as {
       identical(path, picture_path(kept_in, kept_as))
-        and written == ppm.encode(kept.plan.grow(), kept.palette)
+        and written == ppm.encode(kept.grow(), kept.palette)
     }
   }
 
@@ -205,20 +205,20 @@ fn find(options: Find) {
 fn grow(file: cli.File, options: Grow) {
   claim before ppm.encode(grown, palette) {
     any recipe.decode(_) returned read_back {
-      grown == read_back.plan.grow() and palette == read_back.palette and read_back.plan.survives()
+      grown == read_back.grow() and palette == read_back.palette and read_back.survives()
     }
   }
 
   // A run is only refused if it went blank or solid.
   claim if fails Failure { problem: :no_border, .. } {
-    any recipe.decode(_) returned read_back { not read_back.plan.survives() }
+    any recipe.decode(_) returned read_back { not read_back.survives() }
   }
 
   saved = recipe.decode(io.read(file.path())) catch e {
     fail Failure { problem: :bad_input, message: "can't read the recipe: {e}" }
   }
 
-  picture = saved.plan.grow_or_discard() catch dud {
+  picture = saved.grow_or_discard() catch dud {
     fail Failure { problem: :no_border, message: "this recipe's run goes {dud.name}" }
   }
 

@@ -4,7 +4,7 @@ import server/scenarios {
   CommandResult, check_concurrent, read_file, read_file_bytes, run_command, write_file,
 }
 import ./ring
-import ./samples { close_dots, cuff, dying, ink_on_paper, spaced_dots, waves }
+import ./samples { bars, close_dots, cuff, dying, ink_on_paper, spaced_dots, waves }
 
 fn waves_recipe() -> Text { Recipe { palette: ink_on_paper, plan: waves }.encode() }
 
@@ -48,14 +48,19 @@ test "grow makes a border that ends between two rows of dots" with scenarios {
 }
 
 // The bytes of these two colors read as # and a period.
-fn grow_as_text(plan: Plan) -> CommandResult {
+fn grow_as_text(plan: Plan, edges_json: Str? = none) -> CommandResult {
   palette = Palette { pigment: colors.rgb('#', '#', '#'), ground: colors.rgb('.', '.', '.') }
-  write_file("plan.json", Recipe { palette, plan }.encode())
+  var contents = Recipe { palette, plan }.encode()
+  if edges_json is some(edges) {
+    contents = contents.replace(`"plan":`, `"edges": ` + edges + `, "plan":`)
+  }
+
+  write_file("plan.json", contents)
   run_command("grow plan.json -o -")
 }
 
-fn checksum_of_picture(plan: Plan) -> u32 {
-  grown = grow_as_text(plan)
+fn checksum_of_picture(plan: Plan, edges_json: Str? = none) -> u32 {
+  grown = grow_as_text(plan, edges_json)
   expect (grown.exit_code, grown.stderr) == (0, "")
   crc.crc32(0, grown.stdout)
 }
@@ -152,6 +157,45 @@ test "grow says what's wrong with a recipe" with scenarios {
       == refusal(2, `can't read the recipe: "palette": needs two different colors`)
     expect run_command("grow missing.json -o out.ppm")
       == refusal(2, `can't read the recipe: "missing.json": no such file or folder`)
+  })
+}
+
+test "grow draws bands, and even a wide one doesn't spoil a run" with scenarios {
+  edges = `{"bands": [{"tone": "dark", "rows": 1}, {"tone": "pale", "rows": 13}]}`
+  with_tool(() => { expect checksum_of_picture(bars, edges) == 1944924381 })
+}
+
+test "empty edges change nothing" with scenarios {
+  edges = each(`{}`, `{"bands": []}`)
+  with_tool(() => {
+    expect checksum_of_picture(bars, edges) == checksum_of_picture(bars)
+  })
+}
+
+test "grow says where a recipe's edges are wrong" with scenarios {
+  with_tool(
+    () => for (edges, place) in [
+      (`{"band": []}`, "edges"),
+      (`{"bands": [{"tone": "dark", "rows": 0}]}`, "edges.bands[0].rows"),
+      (`{"bands": [{"tone": "gray", "rows": 1}]}`, "edges.bands[0].tone"),
+      (`{"bands": [{"tone": "dark", "rows": 1, "gap": 1}]}`, "edges.bands[0]"),
+      (`{"bands": [{"tone": "dark"}]}`, "edges.bands[0].rows"),
+    ] {
+      refused = grow_as_text(bars, edges)
+      expect (refused.exit_code, refused.stdout) == (2, "")
+      expect refused.stderr.starts_with("seashell: can't read the recipe: \"{place}\": ")
+    }
+  )
+}
+
+test "a picture can have 65535 rows with its bands, and no more" with scenarios {
+  edges = `{"bands": [{"tone": "dark", "rows": 32760}, {"tone": "pale", "rows": 2}]}`
+  with_tool(() => {
+    expect grow_as_text(Plan { ..bars, height: 11 }, edges).stdout.starts_with("P6\n30 65535\n")
+    expect grow_as_text(bars, edges) == refusal(
+      2,
+      "can't read the recipe: the height and the bands add up to more than 65535 rows",
+    )
   })
 }
 
@@ -331,7 +375,7 @@ fn count_saved(extension: Str) -> Int {
 
 fn has_right_recipe(picture_name: Str) -> Bool {
   saved = recipe.decode(io.read("./{picture_name.trim_suffix(".ppm")}.json"))
-  io.read("./{picture_name}") == ppm.encode(saved.plan.grow(), saved.palette)
+  io.read("./{picture_name}") == ppm.encode(saved.grow(), saved.palette)
 }
 
 test "a power cut or a failed write never leaves a picture without its recipe"

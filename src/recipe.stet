@@ -1,15 +1,40 @@
 // A recipe is a JSON file with all that's needed to make a picture again.
 import json { Json }
+import ./bands { Band }
 import ./growth { Plan }
 import ./ppm { Palette }
+import ./strip { Strip }
+
+// How a border's top and bottom are finished.
+pub data Edges { bands: List<Band> = [] }
 
 pub data Recipe {
   note: Text = "",  // For people to read. It has no effect.
   palette: Palette,
   plan: Plan,
+  edges: Edges? = none,  // This isn't written if it's none, so unfinished borders keep their names.
 }
+  where plan.height + 2 * bands.thickness(edges?.bands else []) <= strip.max_side,
+    "the height and the bands add up to more than 65535 rows"
 
 Recipe is Json { is_saved = true }
+
+pub fn Recipe.bands(self) -> [Band] {
+  if @edges is some(edges) { edges.bands } else { [] }
+}
+
+pub fn Recipe.grow(self) -> Strip { bands.around(@plan.grow(), @bands()) }
+
+// Bands neither spoil a run nor rescue one.
+pub spec fn Recipe.survives(self) -> Bool { @plan.survives() }
+
+// Fails with a `Dud` if the run goes blank or solid.
+pub fn Recipe.grow_or_discard(self) -> Strip {
+  claim succeeds == @survives()
+  claim if succeeds { result == @grow() }
+
+  bands.around(@plan.grow_or_discard(), @bands())
+}
 
 pub fn Recipe.encode(self) -> Text { json.pretty(json.encode(self)) + "\n" }
 

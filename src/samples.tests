@@ -1,5 +1,6 @@
 // Pictures and plans that several modules' tests share.
 import colors
+import ./bands { Band }
 import ./growth { Plan }
 import ./ppm { Palette }
 import ./ring
@@ -117,6 +118,34 @@ pub const dying = Plan {
   warm_up: 0,
   cells: ring.Settings { ..spaced_dots.cells, inhibition_reach: 2, drag_reach: 5 },
 }
+
+// Upright bars, which all run from the bottom to the top.
+pub const bars = Plan {
+  width: 30,
+  height: 12,
+  seed: 3287119633,
+  warm_up: 14,
+  threshold: 455,
+  inverted: false,
+  first_patch: :anywhere,
+  cells: ring.Settings {
+    urge: 576,
+    excitation: 267,
+    excitation_reach: 1,
+    lean: 81,
+    inhibition: 156,
+    inhibition_reach: 7,
+    drag: 146,
+    drag_reach: 0,
+    tiring: 5305,
+    recovery: 1809,
+    stamina: 1000,
+    collapse_reach: 3,
+  },
+}
+
+pub fn dark(rows: Side) -> Band { Band { tone: :dark, rows } }
+pub fn pale(rows: Side) -> Band { Band { tone: :pale, rows } }
 
 pub const ink_on_paper = Palette { pigment: colors.rgb(0, 0, 0), ground: colors.rgb(255, 255, 255) }
 

@@ -1,10 +1,17 @@
-// A finished picture, in two tones. A pixel is true where it has pigment. Row 0 grew first, and is
+// A picture, in two tones. A pixel is true where it has pigment. Row 0 grew first, and is
 // drawn at the bottom.
 
-pub type Side = Int where 1 <= it <= 65_535
+pub const max_side = 65_535
+
+pub type Side = Int where 1 <= it <= max_side
+
+pub table Tone | is_dark: Bool {
+  dark         | true
+  pale         | false
+}
 
 pub data Strip { width: Side, rows: List<List<Bool>> }
-  where 1 <= rows.size <= 65_535 and rows.all(row => row.size == width)
+  where 1 <= rows.size <= max_side and rows.all(row => row.size == width)
 
 // Why a run is discarded.
 pub type Dud = blank | solid
