@@ -3,8 +3,11 @@ import system { FakeDisk }
 import server/scenarios {
   CommandResult, check_concurrent, read_file, read_file_bytes, run_command, write_file,
 }
+import ./dropping
 import ./ring
-import ./samples { bars, close_dots, cuff, dying, ink_on_paper, spaced_dots, waves }
+import ./samples {
+  bars, close_dots, cuff, dying, ink_on_paper, pale_dots, small_tents, spaced_dots, waves,
+}
 
 fn waves_recipe() -> Text { Recipe { palette: ink_on_paper, plan: waves }.encode() }
 
@@ -165,6 +168,58 @@ test "grow draws bands, and even a wide one doesn't spoil a run" with scenarios 
   with_tool(() => { expect checksum_of_picture(bars, edges) == 1944924381 })
 }
 
+test "grow drops the cut marks of the tone that a recipe names" with scenarios {
+  with_tool(() => {
+    expect checksum_of_picture(small_tents, `{"drop": "dark"}`) == 4264074983
+  })
+}
+
+test "four plain rows pass in a field of 17, and fail in one of 16" with scenarios {
+  edges = `{"drop": "pale", "bands": [{"tone": "dark", "rows": 2}, `
+    + `{"tone": "pale", "rows": 1}, {"tone": "dark", "rows": 3}]}`
+  with_tool(() => {
+    expect checksum_of_picture(pale_dots, edges) == 1288770190
+    expect grow_as_text(Plan { ..pale_dots, height: 16 }, edges)
+      == refusal(1, "this recipe's run goes solid")
+  })
+}
+
+test "dark bands don't rescue a field that dropping has left blank" with scenarios {
+  edges = `{"drop": "dark", "bands": [{"tone": "dark", "rows": 3}]}`
+  with_tool(() => {
+    expect grow_as_text(bars, edges) == refusal(1, "this recipe's run goes blank")
+  })
+}
+
+// Like `model_refusal`, but with no rows above the top.
+fn model_field_refusal(rows: [List<Bool>]) -> Text? {
+  pixels = rows.flat_map(row => row)
+  if 100 * pixels.count(pixel => pixel) < 5 * pixels.size { return "blank" }
+  if 100 * pixels.count(pixel => pixel) > 95 * pixels.size { return "solid" }
+
+  quarter = rows.size.ceil_div(4)
+  for end in quarter..=rows.size {
+    if rows[end - quarter..end].all(row => row.all(pixel => pixel == row[0])) {
+      return if rows[end - 1][0] { "solid" } else { "blank" }
+    }
+  }
+
+  none
+}
+
+test "at any height, a run has to pass as it grew, and then as a field" {
+  base = each(spaced_dots, close_dots, pale_dots, small_tents, dying, faltering)
+  (inverted, tone) = (each(false, true), each(strip.Tone.all))
+  for height in 1..=80 {
+    plan = Plan { ..base, height, inverted }
+    var word: Text? = none
+    finished = Recipe { palette: ink_on_paper, plan, edges: recipe.Edges { drop: tone } }
+    _ = finished.grow_or_discard() catch dud { word = dud.name }
+    field_rows = dropping.without_cut_marks(plan.grow(), tone).rows
+    expect word == (model_refusal(plan) else model_field_refusal(field_rows))
+  }
+}
+
 test "empty edges change nothing" with scenarios {
   edges = each(`{}`, `{"bands": []}`)
   with_tool(() => {
@@ -176,6 +231,7 @@ test "grow says where a recipe's edges are wrong" with scenarios {
   with_tool(
     () => for (edges, place) in [
       (`{"band": []}`, "edges"),
+      (`{"drop": "both"}`, "edges.drop"),
       (`{"bands": [{"tone": "dark", "rows": 0}]}`, "edges.bands[0].rows"),
       (`{"bands": [{"tone": "gray", "rows": 1}]}`, "edges.bands[0].tone"),
       (`{"bands": [{"tone": "dark", "rows": 1, "gap": 1}]}`, "edges.bands[0]"),

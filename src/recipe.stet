@@ -1,12 +1,16 @@
 // A recipe is a JSON file with all that's needed to make a picture again.
 import json { Json }
 import ./bands { Band }
+import ./field
 import ./growth { Plan }
 import ./ppm { Palette }
-import ./strip { Strip }
+import ./strip { Strip, Tone }
 
 // How a border's top and bottom are finished.
-pub data Edges { bands: List<Band> = [] }
+pub data Edges {
+  drop: Tone? = none,  // Cut marks of this tone are removed.
+  bands: List<Band> = [],
+}
 
 pub data Recipe {
   note: Text = "",  // For people to read. It has no effect.
@@ -23,17 +27,17 @@ pub fn Recipe.bands(self) -> [Band] {
   if @edges is some(edges) { edges.bands } else { [] }
 }
 
-pub fn Recipe.grow(self) -> Strip { bands.around(@plan.grow(), @bands()) }
+pub fn Recipe.grow(self) -> Strip { bands.around(field.grow(@plan, @edges?.drop), @bands()) }
 
 // Bands neither spoil a run nor rescue one.
-pub spec fn Recipe.survives(self) -> Bool { @plan.survives() }
+pub spec fn Recipe.survives(self) -> Bool { field.survives(@plan, @edges?.drop) }
 
 // Fails with a `Dud` if the run goes blank or solid.
 pub fn Recipe.grow_or_discard(self) -> Strip {
   claim succeeds == @survives()
   claim if succeeds { result == @grow() }
 
-  bands.around(@plan.grow_or_discard(), @bands())
+  bands.around(field.grow_or_discard(@plan, @edges?.drop), @bands())
 }
 
 pub fn Recipe.encode(self) -> Text { json.pretty(json.encode(self)) + "\n" }

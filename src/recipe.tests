@@ -21,3 +21,9 @@ test "a misspelled field is refused, even if that field has a default" {
   written = Recipe { palette: samples.ink_on_paper, plan: samples.waves }.encode()
   expect decode(written.replace("first_patch", "frist_patch")) fails _
 }
+
+test "edges read back as they were written" {
+  edges = Edges { drop: each(none, :dark, :pale), bands: [samples.pale(5), samples.dark(2)] }
+  written = Recipe { palette: samples.ink_on_paper, plan: samples.waves, edges }
+  expect decode(written.encode()) == written
+}

@@ -144,6 +144,56 @@ pub const bars = Plan {
   },
 }
 
+// Small dark tents. Some cross the join, and some touch at their corners.
+pub const small_tents = Plan {
+  width: 30,
+  height: 24,
+  seed: 741004759,
+  warm_up: 300,
+  threshold: 338,
+  inverted: true,
+  first_patch: :anywhere,
+  cells: ring.Settings {
+    urge: 390,
+    excitation: 586,
+    excitation_reach: 1,
+    lean: 0,
+    inhibition: 84,
+    inhibition_reach: 12,
+    drag: 76,
+    drag_reach: 6,
+    tiring: 1030,
+    recovery: 3978,
+    stamina: 605,
+    collapse_reach: 3,
+  },
+}
+
+// Pale dots on a dark ground. Dropping the cut ones leaves four plain rows at the bottom.
+pub const pale_dots = Plan {
+  width: 30,
+  height: 17,
+  seed: 3020223150,
+  warm_up: 48,
+  threshold: 4,
+  inverted: true,
+  first_patch: :anywhere,
+  cells: ring.Settings {
+    urge: 1260,
+    excitation: 273,
+    excitation_reach: 2,
+    lean: 1,
+    inhibition: 293,
+    inhibition_reach: 14,
+    drag: 1834,
+    drag_reach: 6,
+    tiring: 880,
+    recovery: 1069,
+    stamina: 1000,
+    collapse_reach: 1,
+  },
+}
+
 pub fn dark(rows: Side) -> Band { Band { tone: :dark, rows } }
 pub fn pale(rows: Side) -> Band { Band { tone: :pale, rows } }
 

@@ -1,0 +1,25 @@
+// A field is a plan's rows, after any cut marks have been dropped.
+import ./dropping { without_cut_marks }
+import ./growth { Plan }
+import ./strip { Strip, Tone }
+
+pub fn grow(plan: Plan, drop: Tone?) -> Strip {
+  if drop is some(tone) { without_cut_marks(plan.grow(), tone) } else { plan.grow() }
+}
+
+// The run hasn't gone blank or solid as it grew, and dropping hasn't left it so.
+pub spec fn survives(plan: Plan, drop: Tone?) -> Bool {
+  plan.survives() and grow(plan, drop).is_patterned()
+}
+
+// Fails with a `Dud` if the run goes blank or solid.
+pub fn grow_or_discard(plan: Plan, drop: Tone?) -> Strip {
+  claim succeeds == survives(plan, drop)
+  claim if succeeds { result == grow(plan, drop) }
+
+  grown = plan.grow_or_discard()
+  tone = drop else return grown
+  remaining = without_cut_marks(grown, tone)
+  if remaining.dud() is some(dud) { fail dud }
+  remaining
+}
