@@ -16,3 +16,26 @@ pub fn around(take field: Strip, bands: [Band]) -> Strip {
   rows.append(outward)
   Strip { width, rows }
 }
+
+// Bands as they're written on the command line, such as pale:5,dark:2.
+pub data Listed { bands: List<Band> }
+
+fn parse_band(text: Str) -> Band? {
+  (name, digits) = text.cut(':')
+  rows = try (try digits).parse_digits(10)
+  Band { tone: try Tone.from_name(name), rows: try Side.of(rows) }
+}
+
+pub Listed is Shown {
+  fn text(self) -> Text { @bands.map(band => "{band.tone.name}:{band.rows}").join(",") }
+}
+
+pub Listed is FromText {
+  misfit = "must be like pale:5,dark:2, with bands of at least one row that fit in --height"
+
+  fn read(text: Str) -> Listed? {
+    var bands = List<Band>()
+    for part in text.split(',') { bands.push(try parse_band(part)) }
+    Listed { bands }
+  }
+}

@@ -4,10 +4,11 @@ import colors
 import crc
 import io
 import system
+import ./bands { Band }
 import ./border { Border }
 import ./growth { Plan }
 import ./ppm { Palette }
-import ./recipe { Recipe }
+import ./recipe { Edges, Recipe }
 import ./request { Request }
 import ./search
 import ./shapes { Texture }
@@ -34,7 +35,8 @@ data Find {
   darkness: request.Darkness = 35,  // how much of the strip has pigment
   straight: Bool,  // give stripes straight edges, without teeth
   width: Side = 600,  // pixels in one repeat
-  height: Side = 160,  // rows to grow
+  height: Side = 160,  // rows in the picture, with any bands
+  ruled: bands.Listed?,  // plain rows along both edges, from the inside out, as in pale:5,dark:2
   pigment: ppm.Dye = colors.rgb(0x64, 0x30, 0x1c),  // the color of the pigment
   ground: ppm.Dye = colors.rgb(0xf6, 0xea, 0xd2),  // the color of the bare shell
   keep: search.Count = 3,  // the most borders to save
@@ -43,7 +45,12 @@ data Find {
   runs: search.Count = 300,  // settings to try in each attempt
 }
   where pigment != ground, "--pigment and --ground are the same color",
-    texture == :stripes or not straight, "--straight is only for stripes"
+    texture == :stripes or not straight, "--straight is only for stripes",
+    2 * bands.thickness(ruled?.bands else []) < height, "--bands leaves no row of --height to grow"
+
+fn Find.bands(self) -> [Band] {
+  if @ruled is some(listed) { listed.bands } else { [] }
+}
 
 data Grow {
   out: cli.FileOrDash,  // the PPM file to write, or - for standard output
@@ -56,6 +63,7 @@ Find is cli.Cli {
   out as "-o --out FOLDER",
   size as "--size PIXELS",
   darkness as "--darkness PERCENT",
+  ruled as "--bands BANDS",
   pigment as "--pigment COLOR",
   ground as "--ground COLOR"
 }
@@ -124,7 +132,7 @@ fn save_picture(path: Path, picture: [u8]) {
 }
 
 // Returns the name that the picture shares with its recipe.
-fn save(found: Border, palette: Palette, folder: Path) -> Text {
+fn save(found: Border, palette: Palette, ruled: [Band], folder: Path) -> Text {
   // A picture is only written once a recipe that grows it has been saved under the same name.
   claim before save_picture(path, written) {
     any save_recipe(kept, _, _, kept_in) returned kept_as {
@@ -137,12 +145,13 @@ fn save(found: Border, palette: Palette, folder: Path) -> Text {
   claim if succeeds {
     any save_picture(path, written) returned _ {
       identical(path, picture_path(folder, result))
-        and written == ppm.encode(found.picture(), palette)
+        and written == ppm.encode(bands.around(found.picture(), ruled), palette)
     }
   }
 
-  saved = Recipe { note: found.measured.describe(), palette, plan: found.plan }
-  picture = ppm.encode(found.picture(), palette)
+  edges: Edges? = if ruled.is_empty() { none } else { Edges { bands: ruled } }
+  saved = Recipe { note: found.measured.describe(), palette, plan: found.plan, edges }
+  picture = ppm.encode(saved.grow(), palette)
   name = save_recipe(saved, picture, found.measured.likeness, folder)
   save_picture(picture_path(folder, name), picture)
   name
@@ -151,7 +160,7 @@ fn save(found: Border, palette: Palette, folder: Path) -> Text {
 spec fn has_saved_all() -> Bool {
   any search.find(_, _, _) returned picked {
     every found in picked {
-      any save(saved, _, _) returned _ { identical(saved, found) }
+      any save(saved, _, _, _) returned _ { identical(saved, found) }
     }
   }
 }
@@ -160,10 +169,11 @@ fn find(options: Find) {
   // A search only adds files. None of these calls can replace or remove one.
   claim never uses files except [files.read, io.make_folders, io.save_new, io.sync, io.sync_parent]
 
-  claim before save(saved, _, _) { reading.measure(saved.picture())?.label() == options.texture }
-  claim before save(saved, palette, _) {
+  claim before save(saved, _, _, _) { reading.measure(saved.picture())?.label() == options.texture }
+  claim before save(saved, palette, ruled, _) {
     saved.picture().width == options.width
-      and saved.picture().rows.size == options.height
+      and saved.picture().rows.size + 2 * bands.thickness(ruled) == options.height
+      and ruled == options.bands()
       and palette.pigment == options.pigment
       and palette.ground == options.ground
   }
@@ -174,10 +184,10 @@ fn find(options: Find) {
   claim never uses Stdout except [io.with_stdout]
   claim if succeeds { has_saved_all() }
 
-  Find { texture, size, darkness, width, height, pigment, ground, keep, seed, attempts, runs, .. } =
-    options
+  Find { texture, size, darkness, width, pigment, ground, keep, seed, attempts, runs, .. } = options
   io.make_folders(options.out.path())  // A bad folder is reported before the long wait.
 
+  height = options.height - 2 * bands.thickness(options.bands())
   wanted = Request { texture, size, darkness, width, height, straight: options.straight }
   borders = search.find(wanted, search.Effort { seed, attempts, runs }, keep)
   if borders.is_empty() {
@@ -188,10 +198,10 @@ fn find(options: Find) {
   var listing = ""
   for place, found in borders {
     invariant every done in 0..place {
-      any save(saved, _, _) returned _ { identical(saved, borders[done]) }
+      any save(saved, _, _, _) returned _ { identical(saved, borders[done]) }
     }
 
-    name = save(found, Palette { pigment, ground }, options.out.path())
+    name = save(found, Palette { pigment, ground }, options.bands(), options.out.path())
     listing.add("{name}.ppm: {found.measured.describe()}\n")
   }
 

@@ -6,7 +6,8 @@ import server/scenarios {
 import ./dropping
 import ./ring
 import ./samples {
-  bars, close_dots, cuff, dying, ink_on_paper, pale_dots, small_tents, spaced_dots, waves,
+  bars, close_dots, cuff, dark, dying, ink_on_paper, pale, pale_dots, small_tents, spaced_dots,
+  waves,
 }
 
 fn waves_recipe() -> Text { Recipe { palette: ink_on_paper, plan: waves }.encode() }
@@ -213,7 +214,7 @@ test "at any height, a run has to pass as it grew, and then as a field" {
   for height in 1..=80 {
     plan = Plan { ..base, height, inverted }
     var word: Text? = none
-    finished = Recipe { palette: ink_on_paper, plan, edges: recipe.Edges { drop: tone } }
+    finished = Recipe { palette: ink_on_paper, plan, edges: Edges { drop: tone } }
     _ = finished.grow_or_discard() catch dud { word = dud.name }
     field_rows = dropping.without_cut_marks(plan.grow(), tone).rows
     expect word == (model_refusal(plan) else model_field_refusal(field_rows))
@@ -310,6 +311,56 @@ test "find lists and saves just what its options ask for, closest first" with sc
   })
 }
 
+fn saved_recipe(name: Str) -> Recipe {
+  recipe.decode(read_file("out/{name}.json") else panic("it wasn't saved"))
+}
+
+test "bands come out of --height, and change nothing that a search measures" with scenarios {
+  with_tool(() => {
+    plain = saved_recipe(saved_name(run_command(small_search)))
+    taller = small_search.replace("--height 24", "--height 38")
+    name = saved_name(run_command("{taller} --bands dark:5,pale:2"))
+    expect plain.edges is none
+    expect saved_recipe(name) == Recipe { ..plain, edges: Edges { bands: [dark(5), pale(2)] } }
+
+    picture = ppm.encode(bands.around(plain.plan.grow(), [dark(5), pale(2)]), plain.palette)
+    expect picture.starts_with("P6\n60 38\n") and read_file_bytes("out/{name}.ppm") == picture
+    expect run_command("grow out/{name}.json -o again.ppm") == CommandResult {}
+    expect read_file_bytes("again.ppm") == picture
+  })
+}
+
+// Returns the message. This folder can't be made, so a search that got that far would exit with 3.
+fn early_refusal(arguments: Str) -> Text {
+  refused = run_command("find {arguments} -o waves.json")
+  expect refused.exit_code == 2
+  refused.stderr
+}
+
+test "find refuses malformed bands before it makes the folder" with scenarios {
+  malformed = [
+    "", ",", "dark", "dark:", ":2", "dark:0", "dark:-1", "dark:1.5", "dark:2:3", "gray:2",
+    "dark:2,", "pale:1,,dark:2",
+  ]
+  with_tool(
+    () => for listed in malformed {
+      expect early_refusal("dots --bands={listed}").contains("--bands")
+    }
+  )
+}
+
+test "bands have to leave a row to grow" with scenarios {
+  with_tool(() => {
+    for listed in ["pale:6,dark:4", "dark:11", "dark:70000", "dark:99999999999999999999"] {
+      expect early_refusal("dots --height 20 --bands {listed}").contains("--height")
+    }
+
+    expect run_command(
+      "find dots -o out --height 21 --bands pale:6,dark:4 --width 5 --runs 2"
+    ).stderr.contains("no run grew dots")
+  })
+}
+
 test "find repeats itself for one seed, and keeps the borders of another" with scenarios {
   with_tool(() => {
     first = run_command(small_search)
@@ -392,7 +443,7 @@ type Leftover = nothing | unchanged | changed
 test "a border takes the first name that fits it, and changes nothing else in the folder"
     with Fs, Disk, FileInfo, FileControl = FakeDisk.new() {
   found = border.grow(waves) else panic("waves should grow stripes")
-  usual = save(found, ink_on_paper, ".")
+  usual = save(found, ink_on_paper, [], ".")
   pair = ["json", "ppm"].map(extension => (extension, io.read("./{usual}.{extension}")))
   for (extension, _) in pair { io.remove("./{usual}.{extension}") }
 
@@ -414,7 +465,7 @@ test "a border takes the first name that fits it, and changes nothing else in th
 
   chosen = fitting.first() else "{usual}-3"
   for (extension, contents) in pair { expected["{chosen}.{extension}"] = contents }
-  expect save(found, ink_on_paper, ".") == chosen
+  expect save(found, ink_on_paper, [], ".") == chosen
   expect Map.of(io.list_names("."), file => (file, io.read("./{file}"))) == expected
 }
 
@@ -445,13 +496,13 @@ test "a power cut or a failed write never leaves a picture without its recipe"
   }
 
   var is_saved = true
-  _ = save(found, ink_on_paper, ".") catch _ { is_saved = false }
+  _ = save(found, ink_on_paper, [], ".") catch _ { is_saved = false }
   if changes_before_fault == 20 { expect is_saved }  // So the faults reached every change.
 
   // A second try may find a recipe that the first one wrote and didn't make durable.
   if not is_saved and each(false, true) {
     is_saved = true
-    _ = save(found, ink_on_paper, ".") catch _ { is_saved = false }
+    _ = save(found, ink_on_paper, [], ".") catch _ { is_saved = false }
   }
 
   Disk.restart(each(0..6))
