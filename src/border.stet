@@ -1,21 +1,32 @@
-// A run that survived: its plan, and what the picture that grows from it measures.
+// A run that survived: its plan, and what the field that grows from it measures.
+import ./field
 import ./growth { Plan }
 import ./reading { Reading }
-import ./strip { Strip }
+import ./strip { Strip, Tone }
 
-pub type Border { pub readonly plan: Plan, pub readonly measured: Reading }
-  claim @plan.survives()
-  claim reading.measure(@plan.grow()) is some(again) and identical(again, @measured)
+pub type Border {
+  pub readonly plan: Plan,
+  pub readonly drop: Tone?,
+  pub readonly measured: Reading,
+}
+  claim field.survives(@plan, @drop)
+  claim reading.measure(field.grow(@plan, @drop)) is some(again) and identical(again, @measured)
+  claim if @drop is some(tone) { tone.is_dark == @measured.is_dark }
 
-// The picture is grown again and not kept, since a search holds a border for every attempt.
-pub fn Border.picture(self) -> Strip { @plan.grow() }
+// The field is grown again and not kept, since a search holds a border for every attempt.
+pub fn Border.field(self) -> Strip { field.grow(@plan, @drop) }
 
-// Returns none if the run goes blank or solid, or is nothing like any texture.
-pub fn grow(plan: Plan) -> Border? {
-  claim (result is not none) == (plan.survives() and reading.measure(plan.grow()) is not none)
-  claim if result is some(found) { found.plan == plan }
+// Returns none if the run goes blank or solid, or is nothing like any texture. It also does if the
+// field's main marks aren't in the tone that was dropped, since they could still be cut.
+pub fn grow(plan: Plan, drop: Tone? = none) -> Border? {
+  claim (result is not none)
+    == (field.survives(plan, drop)
+      and reading.measure(field.grow(plan, drop)) is some(seen)
+      and (drop is none or drop?.is_dark == seen.is_dark))
+  claim if result is some(found) { found.plan == plan and found.drop == drop }
 
-  picture = plan.grow_or_discard() catch _ { return none }
+  picture = field.grow_or_discard(plan, drop) catch _ { return none }
   measured = try reading.measure(picture)
-  Border { plan, measured }
+  if drop is some(tone) and tone.is_dark != measured.is_dark { return none }
+  Border { plan, drop, measured }
 }

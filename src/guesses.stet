@@ -5,6 +5,7 @@ import ./growth { Plan }
 import ./request { Request }
 import ./ring { Settings }
 import ./shapes { Texture }
+import ./strip { Tone }
 
 const base_size = 24  // The size of mark that `base_settings` aims at.
 
@@ -121,6 +122,12 @@ pub fn fresh(wanted: Request, edit rng: Rng) -> Plan {
     first_patch: :anywhere,
     cells,
   }
+}
+
+// The tone that `fresh` meant this plan's marks to have. In trials, a search for whole marks found
+// nothing closer by also trying the other tone.
+pub fn likely_tone(plan: Plan, texture: Texture) -> Tone {
+  if plan.inverted == (texture == :tents) { :dark } else { :pale }
 }
 
 // Moves a value by up to about a quarter, and stops at the ends of its range.

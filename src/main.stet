@@ -34,6 +34,7 @@ data Find {
   size: request.MarkSize = 24,  // pixels across one mark
   darkness: request.Darkness = 35,  // how much of the strip has pigment
   straight: Bool,  // give stripes straight edges, without teeth
+  whole: Bool,  // drop the tents or dots that the top and bottom would cut
   width: Side = 600,  // pixels in one repeat
   height: Side = 160,  // rows in the picture, with any bands
   ruled: bands.Listed?,  // plain rows along both edges, from the inside out, as in pale:5,dark:2
@@ -46,6 +47,7 @@ data Find {
 }
   where pigment != ground, "--pigment and --ground are the same color",
     texture == :stripes or not straight, "--straight is only for stripes",
+    texture != :stripes or not whole, "--whole is only for tents and dots",
     2 * bands.thickness(ruled?.bands else []) < height, "--bands leaves no row of --height to grow"
 
 fn Find.bands(self) -> [Band] {
@@ -145,11 +147,12 @@ fn save(found: Border, palette: Palette, ruled: [Band], folder: Path) -> Text {
   claim if succeeds {
     any save_picture(path, written) returned _ {
       identical(path, picture_path(folder, result))
-        and written == ppm.encode(bands.around(found.picture(), ruled), palette)
+        and written == ppm.encode(bands.around(found.field(), ruled), palette)
     }
   }
 
-  edges: Edges? = if ruled.is_empty() { none } else { Edges { bands: ruled } }
+  is_finished = found.drop is not none or not ruled.is_empty()
+  edges: Edges? = if is_finished { Edges { drop: found.drop, bands: ruled } } else { none }
   saved = Recipe { note: found.measured.describe(), palette, plan: found.plan, edges }
   picture = ppm.encode(saved.grow(), palette)
   name = save_recipe(saved, picture, found.measured.likeness, folder)
@@ -169,13 +172,23 @@ fn find(options: Find) {
   // A search only adds files. None of these calls can replace or remove one.
   claim never uses files except [files.read, io.make_folders, io.save_new, io.sync, io.sync_parent]
 
-  claim before save(saved, _, _, _) { reading.measure(saved.picture())?.label() == options.texture }
+  claim before save(saved, _, _, _) { reading.measure(saved.field())?.label() == options.texture }
   claim before save(saved, palette, ruled, _) {
-    saved.picture().width == options.width
-      and saved.picture().rows.size + 2 * bands.thickness(ruled) == options.height
+    saved.field().width == options.width
+      and saved.field().rows.size + 2 * bands.thickness(ruled) == options.height
       and ruled == options.bands()
       and palette.pigment == options.pigment
       and palette.ground == options.ground
+  }
+
+  // With --whole, the field's top and bottom rows have no pixel in the listed tone.
+  claim before save(saved, _, _, _) {
+    if options.whole {
+      not saved.field().rows[0].has(saved.measured.is_dark)
+        and not saved.field().rows[saved.plan.height - 1].has(saved.measured.is_dark)
+    } else {
+      saved.field() == saved.plan.grow()
+    }
   }
 
   // Printing can end the program, as after `| head`, so it waits until every border is saved.
@@ -184,11 +197,12 @@ fn find(options: Find) {
   claim never uses Stdout except [io.with_stdout]
   claim if succeeds { has_saved_all() }
 
-  Find { texture, size, darkness, width, pigment, ground, keep, seed, attempts, runs, .. } = options
+  Find { texture, size, darkness, width, straight, whole, .. } = options
+  Find { pigment, ground, keep, seed, attempts, runs, .. } = options
   io.make_folders(options.out.path())  // A bad folder is reported before the long wait.
 
   height = options.height - 2 * bands.thickness(options.bands())
-  wanted = Request { texture, size, darkness, width, height, straight: options.straight }
+  wanted = Request { texture, size, darkness, width, height, straight, whole }
   borders = search.find(wanted, search.Effort { seed, attempts, runs }, keep)
   if borders.is_empty() {
     advice = "Try another --size, a larger --width and --height, or more --attempts."

@@ -304,7 +304,7 @@ test "find lists and saves just what its options ask for, closest first" with sc
       name = line.cut('.').0
       note = borders[place].measured.describe()
       expect line == "{name}.ppm: {note}"
-      expect read_file_bytes("out/{name}.ppm") == ppm.encode(borders[place].picture(), palette)
+      expect read_file_bytes("out/{name}.ppm") == ppm.encode(borders[place].field(), palette)
       expect read_file("out/{name}.json")
         == Recipe { note, palette, plan: borders[place].plan }.encode()
     }
@@ -330,11 +330,34 @@ test "bands come out of --height, and change nothing that a search measures" wit
   })
 }
 
+test "a border of whole marks is saved with its edges, and grows again" with scenarios {
+  (darkness, drop) = each((25, strip.Tone.dark), (75, strip.Tone.pale))
+  has_bands = each(false, true)
+  ruled: List<Band> = if has_bands { [pale(1), dark(2)] } else { [] }
+  options = if has_bands { "--whole --bands pale:1,dark:2" } else { "--whole" }
+  shape = "--size 8 --darkness {darkness} --width 80 --height 42"
+  with_tool(() => {
+    found = run_command("find dots -o out {shape} --attempts 1 --runs 60 {options}")
+    name = saved_name(found)
+    expect found.stdout.contains(" {drop.name} dots")
+    expect saved_recipe(name).edges == Edges { drop, bands: ruled }
+    expect saved_recipe(name).plan.height == if has_bands { 36 } else { 42 }
+    expect run_command("grow out/{name}.json -o again.ppm") == CommandResult {}
+    expect read_file_bytes("again.ppm") == read_file_bytes("out/{name}.ppm")
+  })
+}
+
 // Returns the message. This folder can't be made, so a search that got that far would exit with 3.
 fn early_refusal(arguments: Str) -> Text {
   refused = run_command("find {arguments} -o waves.json")
   expect refused.exit_code == 2
   refused.stderr
+}
+
+test "find refuses --whole with stripes before it makes the folder" with scenarios {
+  with_tool(() => {
+    expect early_refusal("stripes --whole").contains("for tents and dots")
+  })
 }
 
 test "find refuses malformed bands before it makes the folder" with scenarios {

@@ -11,8 +11,9 @@ pub data Request {
   size: MarkSize,
   darkness: Darkness,
   width: Side,
-  height: Side,
+  height: Side,            // Rows in the field, without any bands.
   straight: Bool = false,  // Stripes should have straight edges, and not toothed ones.
+  whole: Bool = false,     // The marks that the top or bottom cuts should be dropped.
 }
 
 // Perfect bands look ruled and not grown, so the best stripes leave room for teeth on an edge.

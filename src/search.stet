@@ -5,6 +5,7 @@ import random
 import ./border { Border }
 import ./guesses
 import ./request { Request }
+import ./strip { Tone }
 
 pub type Count = Int where 1 <= it <= 100_000
 
@@ -32,20 +33,22 @@ spec fn is_no_worse(best: Border?, run: Border?, wanted: Request) -> Bool {
 
 fn attempt(wanted: Request, effort: Effort, number: Int) -> Border? {
   claim border.grow.calls.size == effort.runs
-  claim every border.grow(_) returned tried { is_no_worse(result, tried, wanted) }
+  claim every border.grow(_, _) returned tried { is_no_worse(result, tried, wanted) }
   claim if result is some(found) { guesses.suits(found.plan, wanted) }
+  claim if result is some(found) { (found.drop is not none) == wanted.whole }
 
   var rng = random.stream(effort.seed, number), best: Border? = none
   for run in 0..effort.runs {
     // A match is only replaced by one that's as close, so the leader beats every run so far.
-    invariant every border.grow(_) returned tried { is_no_worse(best, tried, wanted) }
+    invariant every border.grow(_, _) returned tried { is_no_worse(best, tried, wanted) }
 
     plan = match best {
       some(leader) if run >= scouting_runs => guesses.varied(leader.plan, edit rng)
       else => guesses.fresh(wanted, edit rng)
     }
 
-    found = border.grow(plan) else continue
+    drop: Tone? = if wanted.whole { guesses.likely_tone(plan, wanted.texture) } else { none }
+    found = border.grow(plan, drop) else continue
     if found.measured.likeness != wanted.texture { continue }
     if best is some(leader) and rank(leader, wanted) < rank(found, wanted) { continue }
     best = found
@@ -84,6 +87,7 @@ fn closest(offered: [Border], wanted: Request, keep: Count) -> List<Border> {
 pub fn find(wanted: Request, effort: Effort, keep: Count) -> List<Border> {
   claim every found in result { found.measured.label() == wanted.texture }
   claim every found in result { guesses.suits(found.plan, wanted) }
+  claim every found in result { (found.drop is not none) == wanted.whole }
   claim result.size <= keep
   claim every at in 1..result.size {
     wanted.distance(result[at - 1].measured) <= wanted.distance(result[at].measured)

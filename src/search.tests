@@ -55,3 +55,20 @@ test "a search doesn't hold a picture for each of its attempts" {
   found = tasks.isolated(limits: tasks.Limits { memory: 1 << 20 }, () => find(wanted, effort, 1))
   expect found.size == 1
 }
+
+test "a search for whole marks drops their own tone, and ranks by what's left" {
+  (darkness, tone) = each((25, Tone.dark), (75, Tone.pale))
+  wanted = Request { ..small(each(:tents, :dots)), darkness, whole: true }
+  borders = find(wanted, quick, 3)
+  expect borders.size == 3
+  for found in borders {
+    rows = found.field().rows
+    expect found.drop == tone and found.measured.is_dark == tone.is_dark
+    expect not (rows[0] + rows[35]).has(tone.is_dark)
+  }
+
+  readings = borders.filter_map(found => reading.measure(found.field()))
+  expect readings == borders.map(found => found.measured)
+  expect readings.map(measured => wanted.distance(measured)).is_sorted()
+  expect (readings[0].darkness - F64(darkness)).abs() <= 4.0
+}
