@@ -2,8 +2,9 @@
 import ./field
 import ./growth { Plan }
 import ./reading { Reading }
-import ./strip { Strip, Tone }
+import ./strip { Tone }
 
+// The field is grown again and not kept, since a search holds a border for every attempt.
 pub type Border {
   pub readonly plan: Plan,
   pub readonly drop: Tone?,
@@ -12,9 +13,6 @@ pub type Border {
   claim field.survives(@plan, @drop)
   claim reading.measure(field.grow(@plan, @drop)) is some(again) and identical(again, @measured)
   claim if @drop is some(tone) { tone.is_dark == @measured.is_dark }
-
-// The field is grown again and not kept, since a search holds a border for every attempt.
-pub fn Border.field(self) -> Strip { field.grow(@plan, @drop) }
 
 // Returns none if the run goes blank or solid, or is nothing like any texture. It also does if the
 // field's main marks aren't in the tone that was dropped, since they could still be cut.

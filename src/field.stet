@@ -4,6 +4,10 @@ import ./growth { Plan }
 import ./strip { Strip, Tone }
 
 pub fn grow(plan: Plan, drop: Tone?) -> Strip {
+  claim never panics
+  claim terminates
+  claim result.width == plan.width and result.rows.size == plan.height
+
   if drop is some(tone) { without_cut_marks(plan.grow(), tone) } else { plan.grow() }
 }
 

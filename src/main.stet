@@ -6,6 +6,7 @@ import io
 import system
 import ./bands { Band }
 import ./border { Border }
+import ./field
 import ./growth { Plan }
 import ./ppm { Palette }
 import ./recipe { Edges, Recipe }
@@ -147,7 +148,7 @@ fn save(found: Border, palette: Palette, ruled: [Band], folder: Path) -> Text {
   claim if succeeds {
     any save_picture(path, written) returned _ {
       identical(path, picture_path(folder, result))
-        and written == ppm.encode(bands.around(found.field(), ruled), palette)
+        and written == ppm.encode(bands.around(field.grow(found.plan, found.drop), ruled), palette)
     }
   }
 
@@ -172,10 +173,13 @@ fn find(options: Find) {
   // A search only adds files. None of these calls can replace or remove one.
   claim never uses files except [files.read, io.make_folders, io.save_new, io.sync, io.sync_parent]
 
-  claim before save(saved, _, _, _) { reading.measure(saved.field())?.label() == options.texture }
+  claim before save(saved, _, _, _) {
+    reading.measure(field.grow(saved.plan, saved.drop))?.label() == options.texture
+  }
+
   claim before save(saved, palette, ruled, _) {
-    saved.field().width == options.width
-      and saved.field().rows.size + 2 * bands.thickness(ruled) == options.height
+    saved.plan.width == options.width
+      and saved.plan.height + 2 * bands.thickness(ruled) == options.height
       and ruled == options.bands()
       and palette.pigment == options.pigment
       and palette.ground == options.ground
@@ -183,11 +187,13 @@ fn find(options: Find) {
 
   // With --whole, the field's top and bottom rows have no pixel in the listed tone.
   claim before save(saved, _, _, _) {
-    if options.whole {
-      not saved.field().rows[0].has(saved.measured.is_dark)
-        and not saved.field().rows[saved.plan.height - 1].has(saved.measured.is_dark)
-    } else {
-      saved.field() == saved.plan.grow()
+    if field.grow(saved.plan, saved.drop) returns grown {
+      if options.whole {
+        not grown.rows[0].has(saved.measured.is_dark)
+          and not grown.rows[grown.rows.size - 1].has(saved.measured.is_dark)
+      } else {
+        grown == saved.plan.grow()
+      }
     }
   }
 

@@ -304,7 +304,7 @@ test "find lists and saves just what its options ask for, closest first" with sc
       name = line.cut('.').0
       note = borders[place].measured.describe()
       expect line == "{name}.ppm: {note}"
-      expect read_file_bytes("out/{name}.ppm") == ppm.encode(borders[place].field(), palette)
+      expect read_file_bytes("out/{name}.ppm") == ppm.encode(borders[place].plan.grow(), palette)
       expect read_file("out/{name}.json")
         == Recipe { note, palette, plan: borders[place].plan }.encode()
     }
