@@ -6,11 +6,48 @@ pub data Band { tone: Tone, rows: Side }
 // The rows that these bands add to one edge.
 pub fn thickness(bands: [Band]) -> Int { bands.sum(band => band.rows) }
 
+// The rows are just those of each band in turn.
+spec fn shows(rows: [List<Bool>], bands: [Band]) -> Bool {
+  outer = bands.last() else return rows.is_empty()
+  start = rows.size - outer.rows
+  start >= 0
+    and shows(rows[..start], bands[..bands.size - 1])
+    and every y in start..rows.size { rows[y].all(pixel => pixel == (outer.tone == :dark)) }
+}
+
+fn outward_rows(bands: [Band], width: Side) -> List<List<Bool>> {
+  claim result.size == bands.sum(band => band.rows) and every row in result { row.size == width }
+  claim shows(result, bands)
+
+  var rows = List<List<Bool>>()
+  for at, band in bands {
+    invariant rows.size == bands[..at].sum(done => done.rows)
+    invariant every row in rows { row.size == width }
+    invariant shows(rows, bands[..at])
+
+    spec inner = rows
+    rows.grow_by(band.rows, List.filled(width, band.tone.is_dark))
+    prove rows[..rows.size - band.rows] == inner
+  }
+
+  rows
+}
+
 pub fn around(take field: Strip, bands: [Band]) -> Strip {
-  require field.rows.size + 2 * thickness(bands) <= strip.max_side
+  proved require field.rows.size + 2 * bands.sum(band => band.rows) <= strip.max_side
+  claim never panics
+  claim terminates
+
+  spec margin = bands.sum(band => band.rows)
+  claim result.width == field.width and result.rows.size == field.rows.size + 2 * margin
+
+  // Bands cover none of the field, and the two edges mirror each other.
+  claim result.rows[margin..margin + field.rows.size] == field.rows
+  claim shows(result.rows[margin + field.rows.size..], bands)
+  claim result.rows[..margin] == result.rows[margin + field.rows.size..].reversed()
 
   width = field.width
-  outward = bands.flat_map(band => List.filled(band.rows, List.filled(width, band.tone.is_dark)))
+  outward = outward_rows(bands, width)
   var rows = outward.reversed()
   rows.append(field.rows)
   rows.append(outward)

@@ -18,6 +18,8 @@ pub spec fn survives(plan: Plan, drop: Tone?) -> Bool {
 
 // Fails with a `Dud` if the run goes blank or solid.
 pub fn grow_or_discard(plan: Plan, drop: Tone?) -> Strip {
+  claim never panics
+  claim terminates
   claim succeeds == survives(plan, drop)
   claim if succeeds { result == grow(plan, drop) }
 

@@ -34,6 +34,8 @@ pub spec fn Recipe.survives(self) -> Bool { field.survives(@plan, @edges?.drop) 
 
 // Fails with a `Dud` if the run goes blank or solid.
 pub fn Recipe.grow_or_discard(self) -> Strip {
+  claim never panics
+  claim terminates
   claim succeeds == @survives()
   claim if succeeds { result == @grow() }
 
