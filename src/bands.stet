@@ -18,11 +18,13 @@ spec fn shows(rows: [List<Bool>], bands: [Band]) -> Bool {
 fn outward_rows(bands: [Band], width: Side) -> List<List<Bool>> {
   claim result.size == bands.sum(band => band.rows) and every row in result { row.size == width }
   claim shows(result, bands)
+  claim every row in result { row.all(pixel => pixel == row[0]) }
 
   var rows = List<List<Bool>>()
   for at, band in bands {
     invariant rows.size == bands[..at].sum(done => done.rows)
     invariant every row in rows { row.size == width }
+    invariant every row in rows { row.all(pixel => pixel == row[0]) }
     invariant shows(rows, bands[..at])
 
     spec inner = rows
@@ -52,6 +54,12 @@ pub fn around(take field: Strip, bands: [Band]) -> Strip {
   rows.append(field.rows)
   rows.append(outward)
   Strip { width, rows }
+}
+
+pub proof fn make_no_seam(field: Strip, turned: Strip, turn: Int, bands: [Band]) {
+  require strip.is_turned(field, turned, turn)
+  require field.rows.size + 2 * bands.sum(band => band.rows) <= strip.max_side
+  claim strip.is_turned(around(field, bands), around(turned, bands), turn)
 }
 
 // Bands as they're written on the command line, such as pale:5,dark:2.

@@ -3,7 +3,7 @@ import ./strip { Strip, Tone }
 
 part flooding
 
-pub data Pixel { x: Int, y: Int }
+data Pixel { x: Int, y: Int }
 
 spec fn is_inside(picture: Strip, pixel: Pixel) -> Bool {
   0 <= pixel.x < picture.width and 0 <= pixel.y < picture.rows.size
@@ -106,4 +106,22 @@ pub fn without_cut_marks(picture: Strip, tone: Tone) -> Strip {
   proof flood_is_complete(picture, tone, rows)
   proof edges_are_clear(picture, tone, rows)
   Strip { width, rows }
+}
+
+// The same marks are dropped, wherever the join falls.
+pub proof fn makes_no_seam(picture: Strip, turned: Strip, turn: Int, tone: Tone) {
+  require strip.is_turned(picture, turned, turn)
+  claim strip.is_turned(without_cut_marks(picture, tone), without_cut_marks(turned, tone), turn)
+
+  turn_back(picture, turned, turn)
+  prove every y in 0..picture.rows.size, x in 0..picture.width {
+    without_cut_marks(turned, tone).rows[y][x]
+      == without_cut_marks(picture, tone).rows[y][picture.column_after(x, turn)]
+  } by {
+    spec pixel = Pixel { x, y }
+    spec home = moved(picture, pixel, turn)
+    stays_cut(picture, turned, turn, tone, pixel)
+    stays_cut(turned, picture, picture.width - turn, tone, home)
+    prove is_cut(turned, tone, pixel) == is_cut(picture, tone, home)
+  }
 }

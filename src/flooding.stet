@@ -1,4 +1,5 @@
-// Proves that the flood in `without_cut_marks` finds just the cut marks. Nothing in this file runs.
+// Proves that the flood in `without_cut_marks` finds just the cut marks, wherever the join falls.
+// Nothing in this file runs.
 part of dropping
 
 spec fn has_same_sides(picture: Strip, rows: [List<Bool>]) -> Bool {
@@ -124,5 +125,53 @@ proof fn edges_are_clear(picture: Strip, tone: Tone, rows: [List<Bool>]) {
     spec top = Pixel { x, y: rows.size - 1 }
     prove is_dropped(picture, rows, bottom) == has_tone(picture, tone, bottom)
     prove is_dropped(picture, rows, top) == has_tone(picture, tone, top)
+  }
+}
+
+spec fn moved(picture: Strip, pixel: Pixel, turn: Int) -> Pixel {
+  require is_inside(picture, pixel), 0 <= turn <= picture.width
+
+  Pixel { x: picture.column_after(pixel.x, turn), y: pixel.y }
+}
+
+proof fn turn_back(picture: Strip, turned: Strip, turn: Int) {
+  require strip.is_turned(picture, turned, turn)
+  claim strip.is_turned(turned, picture, picture.width - turn)
+}
+
+proof fn path_turns(
+  picture: Strip,
+  turned: Strip,
+  turn: Int,
+  tone: Tone,
+  pixel: Pixel,
+  steps: Int,
+) {
+  require strip.is_turned(picture, turned, turn), reaches_edge(turned, tone, pixel, steps)
+  claim reaches_edge(picture, tone, moved(picture, pixel, turn), steps)
+  decreases max(steps, 0)
+
+  if not is_on_edge(turned, pixel) {
+    prove every next: Pixel {
+      if share_a_side(pixel, next, picture.width) and reaches_edge(turned, tone, next, steps - 1) {
+        reaches_edge(picture, tone, moved(picture, pixel, turn), steps)
+      }
+    } by {
+      path_turns(picture, turned, turn, tone, next, steps - 1)
+      prove share_a_side(moved(picture, pixel, turn), moved(picture, next, turn), picture.width)
+    }
+  }
+}
+
+proof fn stays_cut(picture: Strip, turned: Strip, turn: Int, tone: Tone, pixel: Pixel) {
+  require strip.is_turned(picture, turned, turn), is_inside(picture, pixel)
+  claim if is_cut(turned, tone, pixel) { is_cut(picture, tone, moved(picture, pixel, turn)) }
+
+  prove every steps: Steps {
+    if reaches_edge(turned, tone, pixel, steps.count) {
+      reaches_edge(picture, tone, moved(picture, pixel, turn), steps.count)
+    }
+  } by {
+    path_turns(picture, turned, turn, tone, pixel, steps.count)
   }
 }

@@ -154,4 +154,6 @@ pub proof fn strip_has_no_seam(plan: Plan, turned: [Cell], turn: Int) {
   } by {
     ring.never_grows_a_seam(plan.first_ring(), turned, turn, plan.cells, plan.warm_up + y + 1)
   }
+
+  claim strip.is_turned(plan.grow(), plan.grow_from(turned).picture, turn)
 }

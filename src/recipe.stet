@@ -1,6 +1,7 @@
 // A recipe is a JSON file with all that's needed to make a picture again.
 import json { Json }
 import ./bands { Band }
+import ./dropping
 import ./field
 import ./growth { Plan }
 import ./ppm { Palette }
@@ -40,6 +41,26 @@ pub fn Recipe.grow_or_discard(self) -> Strip {
   claim if succeeds { result == @grow() }
 
   bands.around(field.grow_or_discard(@plan, @edges?.drop), @bands())
+}
+
+// `growth.strip_has_no_seam` shows that cutting the first ring elsewhere only turns the grown rows.
+// Finishing those gives this recipe's picture, turned by as much.
+pub proof fn finishing_makes_no_seam(saved: Recipe, turned: Strip, turn: Int) {
+  require strip.is_turned(saved.plan.grow(), turned, turn)
+
+  spec turned_field = if saved.edges?.drop is some(tone) {
+    dropping.without_cut_marks(turned, tone)
+  } else {
+    turned
+  }
+
+  claim strip.is_turned(saved.grow(), bands.around(turned_field, saved.bands()), turn)
+
+  if saved.edges?.drop is some(tone) {
+    dropping.makes_no_seam(saved.plan.grow(), turned, turn, tone)
+  }
+
+  bands.make_no_seam(field.grow(saved.plan, saved.edges?.drop), turned_field, turn, saved.bands())
 }
 
 pub fn Recipe.encode(self) -> Text { json.pretty(json.encode(self)) + "\n" }

@@ -82,3 +82,20 @@ pub fn Strip.dud(self) -> Dud? {
 
   none
 }
+
+// The column that's `turn` to the right of `x`, round the join.
+pub spec fn Strip.column_after(self, x: Int, turn: Int) -> Int {
+  if x + turn < @width { x + turn } else { x + turn - @width }
+}
+
+// It's the same picture, cut at another column.
+pub spec fn is_turned(picture: Strip, turned: Strip, turn: Int) -> Bool {
+  0 <= turn <= picture.width
+    and turned.width == picture.width
+    and turned.rows.size == picture.rows.size
+    and every y in 0..picture.rows.size {
+      every x in 0..picture.width {
+        turned.rows[y][x] == picture.rows[y][picture.column_after(x, turn)]
+      }
+    }
+}
