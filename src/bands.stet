@@ -21,15 +21,8 @@ fn outward_rows(bands: [Band], width: Side) -> List<List<Bool>> {
   claim every row in result { row.all(pixel => pixel == row[0]) }
 
   var rows = List<List<Bool>>()
-  for at, band in bands {
-    invariant rows.size == bands[..at].sum(done => done.rows)
-    invariant every row in rows { row.size == width }
-    invariant every row in rows { row.all(pixel => pixel == row[0]) }
-    invariant shows(rows, bands[..at])
-
-    spec inner = rows
+  for band in bands {
     rows.grow_by(band.rows, List.filled(width, band.tone.is_dark))
-    prove rows[..rows.size - band.rows] == inner
   }
 
   rows

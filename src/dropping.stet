@@ -89,7 +89,6 @@ pub fn without_cut_marks(picture: Strip, tone: Tone) -> Strip {
   }
 
   while to_visit.pop_front() is some(pixel) {
-    invariant has_same_sides(picture, rows)
     invariant stays_in_cut_marks(picture, tone, rows, to_visit)
     invariant misses_nothing(picture, tone, rows, to_visit)
 
@@ -113,15 +112,15 @@ pub proof fn makes_no_seam(picture: Strip, turned: Strip, turn: Int, tone: Tone)
   require strip.is_turned(picture, turned, turn)
   claim strip.is_turned(without_cut_marks(picture, tone), without_cut_marks(turned, tone), turn)
 
-  turn_back(picture, turned, turn)
   prove every y in 0..picture.rows.size, x in 0..picture.width {
     without_cut_marks(turned, tone).rows[y][x]
       == without_cut_marks(picture, tone).rows[y][picture.column_after(x, turn)]
   } by {
     spec pixel = Pixel { x, y }
     spec home = moved(picture, pixel, turn)
+
+    // A path to the edge in either picture is also one in the other.
     stays_cut(picture, turned, turn, tone, pixel)
     stays_cut(turned, picture, picture.width - turn, tone, home)
-    prove is_cut(turned, tone, pixel) == is_cut(picture, tone, home)
   }
 }

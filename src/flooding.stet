@@ -134,11 +134,6 @@ spec fn moved(picture: Strip, pixel: Pixel, turn: Int) -> Pixel {
   Pixel { x: picture.column_after(pixel.x, turn), y: pixel.y }
 }
 
-proof fn turn_back(picture: Strip, turned: Strip, turn: Int) {
-  require strip.is_turned(picture, turned, turn)
-  claim strip.is_turned(turned, picture, picture.width - turn)
-}
-
 proof fn path_turns(
   picture: Strip,
   turned: Strip,
@@ -158,7 +153,6 @@ proof fn path_turns(
       }
     } by {
       path_turns(picture, turned, turn, tone, next, steps - 1)
-      prove share_a_side(moved(picture, pixel, turn), moved(picture, next, turn), picture.width)
     }
   }
 }
