@@ -29,7 +29,7 @@ None.
 - A run that passes as grown has still gone blank or solid if its field breaks the same limits. That
   check counts no rows above the top. Bands count in neither.
 - A recipe is bad if it has an unknown key or tone, a band of under one row, or a whole picture that's
-  taller than 65535 rows.
+  taller than 65535 rows. A null `edges` or `drop` counts as left out.
 - A search with `--whole` discards a run whose field is listed in the tone that it didn't drop.
 - `find` refuses `--whole` with stripes, bands that leave no row to grow, and an empty or malformed
   `--bands`, before it makes the folder. It only saves `edges` if it has `--whole` or `--bands`.

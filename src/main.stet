@@ -33,7 +33,7 @@ data Find {
   texture: Texture,  // tents, stripes or dots
   out: cli.File,  // the folder to save them in
   size: request.MarkSize = 24,  // pixels across one mark
-  darkness: request.Darkness = 35,  // how much of the strip has pigment
+  darkness: request.Darkness = 35,  // how much of the strip has pigment, apart from any bands
   straight: Bool,  // give stripes straight edges, without teeth
   whole: Bool,  // drop the tents or dots that the top and bottom would cut
   width: Side = 600,  // pixels in one repeat
