@@ -1,10 +1,14 @@
 # Notes
 
 ## Open questions
-None.
+- Should `--length` be allowed to stop partway through the pattern? It can be any number from 1 to
+  65535, but 1000 px of a 600 px repeat has sides that don't join, which breaks rule 1. For now the
+  rule wins, and `grow` refuses such a length. If a length of trim's ends never have to meet, exempt
+  `--length` from rule 1, and the last repeat can simply be cut short.
 
 ## Rules that must always hold
-1. A strip's left and right sides join with no seam, whether or not its edges are finished.
+1. A strip's left and right sides join with no seam, at any length, whether or not its edges are
+   finished.
 2. A recipe always grows the same strip again, pixel for pixel and bands included, by whole-number
    arithmetic.
 3. I'm never given a run that went blank or solid, and a run isn't refused just because its last row
@@ -16,6 +20,8 @@ None.
 7. A search never replaces or removes a file of mine.
 8. With `--whole`, no mark of the listed tone touches the field's top or bottom row.
 9. Dropping removes a cut mark entirely, and changes nothing else.
+10. Each repeat in a long strip is the recipe's own picture, pixel for pixel, bands included.
+11. A strip that's written with `--length` is exactly that wide.
 
 ## Other rules
 - The field is the plan's rows, after any dropping and without any bands. A mark is cut if it has a
@@ -65,5 +71,10 @@ None.
   recipe or picture has that name, such as one that was edited, it adds -2, -3 and so on.
 - If a search can't write one of its borders, it stops and lists nothing. Those before it stay saved.
 - `grow` replaces the picture at `--out`, but refuses to write over the recipe that it's reading.
+- `grow` gives a `--length` just if the picture would start over, pixel for pixel, right after the
+  strip's end. That's any multiple of the recipe's width, or of a shorter stretch that the picture
+  repeats exactly. Any other length exits with 2, even if it only cuts through bare ground.
+- A blank or solid run exits with 1 at any `--length` from 1 to 65535, even one that wouldn't join.
 - The spec gives no limits. The ranges in `find --help` keep the arithmetic in range. A strip is held
-  in memory, at about four bytes a pixel while it's written. A search holds one for each core.
+  in memory, at its full length and about four bytes a pixel, while it's written. A search holds one
+  for each core.
