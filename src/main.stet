@@ -13,12 +13,13 @@ import ./recipe { Edges, Recipe }
 import ./request { Request }
 import ./search
 import ./shapes { Texture }
-import ./strip { Side }
+import ./strip { Side, Strip }
 import ./reading
+import ./trim
 
 // No command makes a picture of a run that went blank or solid.
 claim before ppm.encode(picture, _) {
-  any source: Recipe { picture == source.grow() and source.survives() }
+  any source: Recipe { trim.repeats(picture, source.grow()) and source.survives() }
 }
 
 // So that nothing gets round the claims on `save`, a search writes and removes files nowhere else.
@@ -57,6 +58,7 @@ fn Find.bands(self) -> [Band] {
 
 data Grow {
   out: cli.FileOrDash,  // the PPM file to write, or - for standard output
+  length: Side?,        // repeat the picture to this width, such as a multiple of the recipe's
 }
 
 Command is cli.Cli
@@ -71,7 +73,7 @@ Find is cli.Cli {
   ground as "--ground COLOR"
 }
 
-Grow is cli.Cli { out as "-o --out FILE" }
+Grow is cli.Cli { out as "-o --out FILE", length as "--length PIXELS" }
 
 table Problem | exit_code: u8 {
   no_border   | 1
@@ -232,10 +234,21 @@ fn find(options: Find) {
   }
 }
 
+fn lay_or_refuse(repeat: Strip, length: Side) -> Strip {
+  trim.lay(repeat, length) else {
+    reason = "--length {length} stops partway through the pattern, so the sides wouldn't join."
+    advice = "Use a multiple of the recipe's width, {repeat.width}."
+    fail Failure { problem: :bad_input, message: "{reason} {advice}" }
+  }
+}
+
 fn grow(file: cli.File, options: Grow) {
   claim before ppm.encode(grown, palette) {
     any recipe.decode(_) returned read_back {
-      grown == read_back.grow() and palette == read_back.palette and read_back.survives()
+      palette == read_back.palette and read_back.survives() and match options.length {
+        some(length) => grown.width == length and trim.repeats(grown, read_back.grow())
+        none => grown == read_back.grow()
+      }
     }
   }
 
@@ -248,9 +261,11 @@ fn grow(file: cli.File, options: Grow) {
     fail Failure { problem: :bad_input, message: "can't read the recipe: {e}" }
   }
 
-  picture = saved.grow_or_discard() catch dud {
+  var picture = saved.grow_or_discard() catch dud {
     fail Failure { problem: :no_border, message: "this recipe's run goes {dud.name}" }
   }
+
+  if options.length is some(length) { picture = lay_or_refuse(picture, length) }
 
   if options.out.path() is some(out) and io.is_same_file(file.path(), out) {
     fail Failure { problem: :bad_input, message: "--out would overwrite the recipe" }

@@ -6,8 +6,8 @@ import server/scenarios {
 import ./dropping
 import ./ring
 import ./samples {
-  bars, close_dots, cuff, dark, dying, ink_on_paper, pale, pale_dots, small_tents, spaced_dots,
-  waves,
+  bars, close_dots, cuff, dark, dying, even_dots, ink_on_paper, pale, pale_dots, small_tents,
+  spaced_dots, waves,
 }
 
 fn waves_recipe() -> Text { Recipe { palette: ink_on_paper, plan: waves }.encode() }
@@ -52,7 +52,7 @@ test "grow makes a border that ends between two rows of dots" with scenarios {
 }
 
 // The bytes of these two colors read as # and a period.
-fn grow_as_text(plan: Plan, edges_json: Str? = none) -> CommandResult {
+fn grow_as_text(plan: Plan, edges_json: Str? = none, options: Str = "") -> CommandResult {
   palette = Palette { pigment: colors.rgb('#', '#', '#'), ground: colors.rgb('.', '.', '.') }
   var contents = Recipe { palette, plan }.encode()
   if edges_json is some(edges) {
@@ -60,11 +60,11 @@ fn grow_as_text(plan: Plan, edges_json: Str? = none) -> CommandResult {
   }
 
   write_file("plan.json", contents)
-  run_command("grow plan.json -o -")
+  run_command("grow plan.json -o - {options}")
 }
 
-fn checksum_of_picture(plan: Plan, edges_json: Str? = none) -> u32 {
-  grown = grow_as_text(plan, edges_json)
+fn checksum_of_picture(plan: Plan, edges_json: Str? = none, options: Str = "") -> u32 {
+  grown = grow_as_text(plan, edges_json, options)
   expect (grown.exit_code, grown.stderr) == (0, "")
   crc.crc32(0, grown.stdout)
 }
@@ -175,12 +175,13 @@ test "grow drops the cut marks of the tone that a recipe names" with scenarios {
   })
 }
 
+const hem = `{"drop": "pale", "bands": [{"tone": "dark", "rows": 2}, `
+  + `{"tone": "pale", "rows": 1}, {"tone": "dark", "rows": 3}]}`
+
 test "four plain rows pass in a field of 17, and fail in one of 16" with scenarios {
-  edges = `{"drop": "pale", "bands": [{"tone": "dark", "rows": 2}, `
-    + `{"tone": "pale", "rows": 1}, {"tone": "dark", "rows": 3}]}`
   with_tool(() => {
-    expect checksum_of_picture(pale_dots, edges) == 1288770190
-    expect grow_as_text(Plan { ..pale_dots, height: 16 }, edges)
+    expect checksum_of_picture(pale_dots, hem) == 1288770190
+    expect grow_as_text(Plan { ..pale_dots, height: 16 }, hem)
       == refusal(1, "this recipe's run goes solid")
   })
 }
@@ -262,6 +263,81 @@ test "grow keeps its recipe, and reports a picture that it can't write" with sce
       == refusal(2, "--out would overwrite the recipe")
     expect read_file("waves.json") == waves_recipe()
     expect run_command("grow waves.json -o missing/out.ppm").exit_code == 3
+  })
+}
+
+test "--length repeats a picture, whether its recipe is new or old" with scenarios {
+  with_tool(() => {
+    expect checksum_of_picture(bars, options: "--length 60") == 419736857
+
+    old_plan = Plan { ..bars, width: 23, first_patch: :at_join }
+    expect checksum_of_picture(old_plan, options: "--length 92") == 2989979586
+  })
+}
+
+test "dropped marks stay dropped, and bands run the whole length" with scenarios {
+  with_tool(() => {
+    expect checksum_of_picture(small_tents, `{"drop": "dark"}`, "--length 30") == 4264074983
+    expect checksum_of_picture(pale_dots, hem, "--length 90") == 573960845
+  })
+}
+
+test "a solid run is refused as solid, whether or not its length would join" with scenarios {
+  length = each(60, 61)
+  with_tool(() => {
+    expect grow_as_text(Plan { ..pale_dots, height: 16 }, hem, "--length {length}")
+      == refusal(1, "this recipe's run goes solid")
+  })
+}
+
+test "a long strip replaces the file at --out, but never its recipe" with scenarios {
+  tripled = Strip { width: 288, rows: waves.grow().rows.map(row => row + row + row) }
+  with_tool(() => {
+    write_file("trim.ppm", "earlier")
+    expect run_command("grow waves.json --length 288 -o trim.ppm") == CommandResult {}
+    expect read_file_bytes("trim.ppm") == ppm.encode(tripled, ink_on_paper)
+    expect run_command("grow waves.json --length 288 -o waves.json")
+      == refusal(2, "--out would overwrite the recipe")
+    expect read_file("waves.json") == waves_recipe()
+  })
+}
+
+test "a length that would leave a seam is refused, with advice" with scenarios {
+  with_tool(() => {
+    expect grow_as_text(bars, options: "--length 45") == refusal(
+      2,
+      "--length 45 stops partway through the pattern, so the sides wouldn't join. "
+        + "Use a multiple of the recipe's width, 30.",
+    )
+  })
+}
+
+test "a strip can end inside a repeat, just where the picture starts over" with scenarios {
+  with_tool(
+    () => for length in 1..=120 {
+      grown = grow_as_text(even_dots, options: "--length {length}")
+      expect grown.exit_code == if length % 20 == 0 { 0 } else { 2 }
+      expect grown.stdout.starts_with("P6\n{length} 24\n") == (length % 20 == 0)
+    }
+  )
+}
+
+test "a length that can't be given leaves the file at --out as it was" with scenarios {
+  with_tool(() => {
+    write_file("trim.ppm", "earlier")
+    for length in ["0", "-96", "65536", "65568", "96.0", "long", "", "1", "95", "97", "65535"] {
+      refused = run_command("grow waves.json --length={length} -o trim.ppm")
+      expect (refused.exit_code, refused.stdout) == (2, "") and refused.stderr.contains("--length")
+      expect read_file("trim.ppm") == "earlier"
+    }
+  })
+}
+
+test "a length can't be 0 or 65536, though both are multiples of the width" with scenarios {
+  (width, length) = each((30, 0), (32, 65536))
+  with_tool(() => {
+    refused = grow_as_text(Plan { ..bars, width }, options: "--length {length}")
+    expect (refused.exit_code, refused.stdout) == (2, "") and refused.stderr.contains("--length")
   })
 }
 
@@ -357,6 +433,12 @@ fn early_refusal(arguments: Str) -> Text {
 test "find refuses --whole with stripes before it makes the folder" with scenarios {
   with_tool(() => {
     expect early_refusal("stripes --whole").contains("for tents and dots")
+  })
+}
+
+test "find doesn't take --length" with scenarios {
+  with_tool(() => {
+    expect early_refusal("dots --length 1200").contains("--length")
   })
 }
 

@@ -194,6 +194,31 @@ pub const pale_dots = Plan {
   },
 }
 
+// A search found these dots, which have settled so that they repeat exactly every 20 pixels.
+pub const even_dots = Plan {
+  width: 60,
+  height: 24,
+  seed: 987359875,
+  warm_up: 31,
+  threshold: 218,
+  inverted: false,
+  first_patch: :anywhere,
+  cells: ring.Settings {
+    urge: 1613,
+    excitation: 206,
+    excitation_reach: 3,
+    lean: 1,
+    inhibition: 308,
+    inhibition_reach: 13,
+    drag: 1650,
+    drag_reach: 6,
+    tiring: 741,
+    recovery: 2153,
+    stamina: 767,
+    collapse_reach: 0,
+  },
+}
+
 pub fn dark(rows: Side) -> Band { Band { tone: :dark, rows } }
 pub fn pale(rows: Side) -> Band { Band { tone: :pale, rows } }
 
