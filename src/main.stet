@@ -257,6 +257,10 @@ fn grow(file: cli.File, options: Grow) {
     any recipe.decode(_) returned read_back { not read_back.survives() }
   }
 
+  // A refusal leaves the file at --out as it was.
+  claim never uses files except [files.read, io.save_or_print]
+  claim if fails Failure(_) { io.save_or_print never called }
+
   saved = recipe.decode(io.read(file.path())) catch e {
     fail Failure { problem: :bad_input, message: "can't read the recipe: {e}" }
   }

@@ -13,6 +13,7 @@ pub spec fn repeats(laid: Strip, picture: Strip) -> Bool {
 // Read from column `cut` and on round the join, the picture is the same as from its left edge.
 fn starts_over_at(picture: Strip, cut: Int) -> Bool {
   require 0 <= cut < picture.width
+  claim result == strip.is_turned(picture, picture, cut)
 
   rest = picture.width - cut
   picture.rows.all(row => row[cut..] == row[..rest] and row[..cut] == row[rest..])
@@ -20,10 +21,24 @@ fn starts_over_at(picture: Strip, cut: Int) -> Bool {
 
 // Returns none if the trim would stop partway through the pattern, so that its sides wouldn't join.
 pub fn lay(picture: Strip, length: Side) -> Strip? {
+  claim never panics
+  claim terminates
   claim if result is some(laid) { laid.width == length and repeats(laid, picture) }
+  claim (result is not none) == strip.is_turned(picture, picture, length % picture.width)
+  claim if length % picture.width == 0 { result is not none }
 
   if not starts_over_at(picture, length % picture.width) { return none }
 
   rows = picture.rows.map(row => List.filled_by(length, x => row[x % picture.width]))
   Strip { width: length, rows }
+}
+
+// Where one length of trim meets the next, the picture carries on as if it had never been cut.
+pub proof fn has_no_seam(laid: Strip, picture: Strip) {
+  require repeats(laid, picture)
+  claim every y in 0..laid.rows.size {
+    every x in 0..laid.width {
+      laid.rows[y][x] == picture.rows[y][(laid.width + x) % picture.width]
+    }
+  }
 }
