@@ -1,11 +1,5 @@
 # Notes
 
-## Open questions
-- Should `--length` be allowed to stop partway through the pattern? It can be any number from 1 to
-  65535, but 1000 px of a 600 px repeat has sides that don't join, which breaks rule 1. For now the
-  rule wins, and `grow` refuses such a length. If a length of trim's ends never have to meet, exempt
-  `--length` from rule 1, and the last repeat can simply be cut short.
-
 ## Rules that must always hold
 1. A strip's left and right sides join with no seam, at any length, whether or not its edges are
    finished.
