@@ -1,8 +1,20 @@
 // A run that survived: its plan, and what the field that grows from it measures.
 import ./field
 import ./growth { Plan }
+import ./marks
 import ./reading { Reading }
 import ./strip { Tone }
+
+// No mark that's dropped from this plan's rows is taller than twice the listed size.
+pub spec fn is_unbitten(plan: Plan, drop: Tone?, measured: Reading) -> Bool {
+  tone = drop else return true
+  every mark in marks.find(plan.grow()) {
+    if mark.is_dark == tone.is_dark
+        and (mark.bottom == 0 or mark.bottom + mark.spans.size == plan.height) {
+      mark.spans.size <= 2 * measured.listed_size()
+    }
+  }
+}
 
 // The field is grown again and not kept, since a search holds a border for every attempt.
 pub type Border {
@@ -13,6 +25,7 @@ pub type Border {
   claim field.survives(@plan, @drop)
   claim reading.measure(field.grow(@plan, @drop)) is some(again) and identical(again, @measured)
   claim if @drop is some(tone) { tone.is_dark == @measured.is_dark }
+  claim is_unbitten(@plan, @drop, @measured)
 
 // Returns none if the run goes blank or solid, or is nothing like any texture. It also does if the
 // field's main marks aren't in the tone that was dropped, since they could still be cut.
@@ -20,7 +33,8 @@ pub fn grow(plan: Plan, drop: Tone? = none) -> Border? {
   claim (result is not none)
     == (field.survives(plan, drop)
       and reading.measure(field.grow(plan, drop)) is some(seen)
-      and (drop is none or drop?.is_dark == seen.is_dark))
+      and (drop is none or drop?.is_dark == seen.is_dark)
+      and is_unbitten(plan, drop, seen))
   claim if result is some(found) { found.plan == plan and found.drop == drop }
 
   picture = field.grow_or_discard(plan, drop) catch _ { return none }

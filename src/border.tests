@@ -1,5 +1,9 @@
+import random
+import ./guesses
+import ./request { Request }
 import ./ring
-import ./samples { cuff, waves }
+import ./samples { cuff, draw, waves }
+import ./shapes { Texture }
 
 // This only compiles for a type that has a fixed size, with no list or text anywhere inside it.
 fn owns_no_memory<T: Plain>(_value: T) -> Bool { true }
@@ -41,4 +45,32 @@ const two_toned = Plan {
 test "a field that's listed in the tone that wasn't dropped is discarded" {
   expect reading.measure(field.grow_or_discard(two_toned, :dark))?.is_dark == false
   expect grow(two_toned, :dark) is none
+}
+
+// Measures the patches of pixels that dropping changes.
+fn tallest_loss(plan: Plan, tone: Tone) -> Int {
+  (grown, remaining) = (plan.grow(), field.grow(plan, tone))
+  lost = draw(plan.width, plan.height, (x, y) => grown.rows[y][x] != remaining.rows[y][x])
+  marks.find(lost).filter(mark => mark.is_dark).map(mark => mark.height()).max() else 0
+}
+
+test "a run is kept just if no mark that it loses is over twice its listed size in height" {
+  set_time_limit(120s)
+  (texture, darkness) = (each(Texture.tents, Texture.dots), each(25, 75))
+  wanted = Request { texture, size: 6, darkness, width: 60, height: 36, whole: true }
+  var rng = random.new(1), rows_over = Set<Int>()
+  for _ in 0..1000 {
+    plan = guesses.fresh(wanted, edit rng)
+    tone = guesses.likely_tone(plan, texture)
+    picture = field.grow_or_discard(plan, tone) catch _ { continue }
+    measured = reading.measure(picture) else continue
+    if measured.is_dark != tone.is_dark { continue }
+
+    size = measured.size.to_fixed(0).to_int() else panic("expected a whole number")
+    excess = tallest_loss(plan, tone) - 2 * size
+    expect (grow(plan, tone) is not none) == (excess <= 0)
+    rows_over.add(excess)
+  }
+
+  expect rows_over.has(0) and rows_over.has(1)  // So both sides of the limit were tried.
 }

@@ -30,12 +30,17 @@ pub fn Reading.label(self) -> Texture? {
   if @share >= min_share and @fit >= min_fit { @likeness } else { none }
 }
 
+// The size in whole pixels, as a listing gives it.
+pub fn Reading.listed_size(self) -> Int {
+  @size.round().to_int() else panic("a measured size is finite")
+}
+
 pub fn Reading.describe(self) -> Text {
   darkness = "{@darkness.to_fixed(0)}% dark"
   texture = @label() else return "no clear texture, {darkness}"
   tone = if @is_dark { "dark" } else { "pale" }
   slope = if texture == :dots { "" } else { ", sloping {@angle.to_fixed(0)} degrees" }
-  "{@count} {tone} {texture.name}, {@size.to_fixed(0)} px across{slope}, {darkness}"
+  "{@count} {tone} {texture.name}, {@listed_size()} px across{slope}, {darkness}"
 }
 
 data Sighting { is_dark: Bool, is_clipped: Bool, area: F64, shape: Shape? }
