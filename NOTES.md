@@ -16,6 +16,7 @@
 9. Dropping removes a cut mark entirely, and changes nothing else.
 10. Each repeat in a long strip is the recipe's own picture, pixel for pixel, bands included.
 11. A strip that's written with `--length` is exactly that wide.
+12. A search never gives me a border that lost a mark over twice its listed size in height.
 
 ## Other rules
 - The field is the plan's rows, after any dropping and without any bands. A mark is cut if it has a
@@ -31,6 +32,8 @@
 - A recipe is bad if it has an unknown key or tone, a band of under one row, or a whole picture that's
   taller than 65535 rows. A null `edges` or `drop` counts as left out.
 - A search with `--whole` discards a run whose field is listed in the tone that it didn't drop.
+- Rule 12 counts the rows that a dropped mark spans, against the size as it's listed, in whole pixels.
+  A run that breaks it is discarded before it's ranked, so rule 5 doesn't cover it.
 - `find` refuses `--whole` with stripes, bands that leave no row to grow, and an empty or malformed
   `--bands`, before it makes the folder. It only saves `edges` if it has `--whole` or `--bands`.
 - A recipe that was saved without `first_patch` keeps its old pixels, so rule 2 wins over rule 1. Its

@@ -28,7 +28,8 @@ pub type Border {
   claim is_unbitten(@plan, @drop, @measured)
 
 // Returns none if the run goes blank or solid, or is nothing like any texture. It also does if the
-// field's main marks aren't in the tone that was dropped, since they could still be cut.
+// field's main marks aren't in the tone that was dropped, since they could still be cut, or if a
+// dropped mark was tall enough to leave a bite in the hem.
 pub fn grow(plan: Plan, drop: Tone? = none) -> Border? {
   claim (result is not none)
     == (field.survives(plan, drop)
@@ -37,8 +38,11 @@ pub fn grow(plan: Plan, drop: Tone? = none) -> Border? {
       and is_unbitten(plan, drop, seen))
   claim if result is some(found) { found.plan == plan and found.drop == drop }
 
-  picture = field.grow_or_discard(plan, drop) catch _ { return none }
+  grown = plan.grow_or_discard() catch _ { return none }
+  tallest_dropped = if drop is some(tone) { marks.tallest_cut(grown, tone) } else { 0 }
+  picture = field.drop_or_discard(grown, drop) catch _ { return none }
   measured = try reading.measure(picture)
   if drop is some(tone) and tone.is_dark != measured.is_dark { return none }
+  if tallest_dropped > 2 * measured.listed_size() { return none }
   Border { plan, drop, measured }
 }

@@ -23,7 +23,11 @@ pub fn grow_or_discard(plan: Plan, drop: Tone?) -> Strip {
   claim succeeds == survives(plan, drop)
   claim if succeeds { result == grow(plan, drop) }
 
-  grown = plan.grow_or_discard()
+  drop_or_discard(plan.grow_or_discard(), drop)
+}
+
+// Fails with a `Dud` if dropping leaves the grown rows blank or solid.
+pub fn drop_or_discard(take grown: Strip, drop: Tone?) -> Strip {
   tone = drop else return grown
   remaining = without_cut_marks(grown, tone)
   if remaining.dud() is some(dud) { fail dud }

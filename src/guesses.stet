@@ -90,9 +90,13 @@ fn enlarged(cells: Settings, percent: Int) -> Settings {
 const spreading_rows = 300
 
 // Larger marks take longer to settle. Large tents can do without `spreading_rows`, since a gap
-// seldom stands out among them, and it would slow a default search by over a third.
+// seldom stands out among them, and it would slow a default search by over a third. Small dots
+// can begin as tall marks, which a search for whole marks can't drop, so it gives them as long.
 fn warm_up(wanted: Request, edit rng: Rng) -> u16 {
-  if wanted.texture == :tents and wanted.size < base_size { return spreading_rows }
+  if (wanted.texture == :tents or wanted.whole) and wanted.size < base_size {
+    return spreading_rows
+  }
+
   u16(rng.between(3 * wanted.size, 8 * wanted.size))
 }
 

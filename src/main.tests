@@ -193,6 +193,42 @@ test "dark bands don't rescue a field that dropping has left blank" with scenari
   })
 }
 
+// An older search saved this as dots-19d1c468. One of its cut marks is 104 rows tall.
+const bitten_dots = Plan {
+  width: 600,
+  height: 160,
+  seed: 1115010948,
+  warm_up: 179,
+  threshold: 52,
+  inverted: false,
+  first_patch: :anywhere,
+  cells: ring.Settings {
+    urge: 1123,
+    excitation: 96,
+    excitation_reach: 9,
+    lean: -2,
+    inhibition: 203,
+    inhibition_reach: 56,
+    drag: 2051,
+    drag_reach: 23,
+    tiring: 48,
+    recovery: 244,
+    stamina: 813,
+    collapse_reach: 0,
+  },
+}
+
+test "grow drops a mark that's too tall for a search" with scenarios {
+  expect border.grow(bitten_dots, :dark) is none
+  bitten = Recipe { palette: ink_on_paper, plan: bitten_dots, edges: Edges { drop: :dark } }
+  with_tool(() => {
+    write_file("bitten.json", bitten.encode())
+    expect run_command("grow bitten.json -o bitten.ppm") == CommandResult {}
+    expect read_file_bytes("bitten.ppm")
+      == ppm.encode(dropping.without_cut_marks(bitten_dots.grow(), :dark), ink_on_paper)
+  })
+}
+
 // Like `model_refusal`, but with no rows above the top.
 fn model_field_refusal(rows: [List<Bool>]) -> Text? {
   pixels = rows.flat_map(row => row)

@@ -1,6 +1,6 @@
 // Finds the connected marks in a strip, both dark and pale. Pixels are connected if they share an
 // edge, and the last column shares one with the first.
-import ./strip { Strip }
+import ./strip { Strip, Tone }
 
 // A mark's part of one row. It lies in `left..right`, and has fewer pixels than that if it has
 // gaps. Columns aren't wrapped, so a mark that crosses the join keeps its shape.
@@ -76,4 +76,20 @@ pub fn find(picture: Strip) -> List<Mark> {
   }
 
   found
+}
+
+fn Mark.is_cut(self, picture: Strip, tone: Tone) -> Bool {
+  @is_dark == tone.is_dark and @is_clipped(picture.height())
+}
+
+// The most rows that a cut mark of this tone spans, or 0 if there's none.
+pub fn tallest_cut(picture: Strip, tone: Tone) -> Int {
+  claim every mark in find(picture) {
+    if mark.is_cut(picture, tone) { mark.height() <= result }
+  }
+
+  claim result == 0
+    or any mark in find(picture) { mark.is_cut(picture, tone) and mark.height() == result }
+
+  find(picture).map(mark => if mark.is_cut(picture, tone) { mark.height() } else { 0 }).max() else 0
 }

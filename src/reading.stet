@@ -31,7 +31,7 @@ pub fn Reading.label(self) -> Texture? {
 }
 
 // The size in whole pixels, as a listing gives it.
-pub fn Reading.listed_size(self) -> Int {
+pub fn Reading.listed_size(self) -> Size {
   @size.round().to_int() else panic("a measured size is finite")
 }
 
