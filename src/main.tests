@@ -302,6 +302,29 @@ test "grow keeps its recipe, and reports a picture that it can't write" with sce
   })
 }
 
+const json_refusal = "--out leads to a name that ends in .json, which is kept for recipes"
+
+test "grow doesn't write over another recipe, or make a picture with such a name" with scenarios {
+  with_tool(() => {
+    edges = Edges { drop: :dark }
+    write_file("a.json", Recipe { palette: ink_on_paper, plan: small_tents, edges }.encode())
+    expect run_command("grow a.json -o waves.json") == refusal(2, json_refusal)
+    expect read_file("waves.json") == waves_recipe()
+    expect run_command("grow a.json --length 60 -o NEW.JSON") == refusal(2, json_refusal)
+    expect read_file_bytes("NEW.JSON") is none
+    expect run_command("grow a.json -o a.json.ppm") == CommandResult {}
+  })
+}
+
+test "a blank run is refused as blank, even if --out ends in .json" with scenarios {
+  with_tool(() => {
+    write_file("blank.json", waves_recipe().replace("1140", "-5000"))
+    expect run_command("grow blank.json -o waves.json")
+      == refusal(1, "this recipe's run goes blank")
+    expect read_file("waves.json") == waves_recipe()
+  })
+}
+
 test "--length repeats a picture, whether its recipe is new or old" with scenarios {
   with_tool(() => {
     expect checksum_of_picture(bars, options: "--length 60") == 419736857
