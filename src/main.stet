@@ -25,6 +25,15 @@ claim before ppm.encode(picture, _) {
 // So that nothing gets round the claims on `save`, a search writes and removes files nowhere else.
 claim never uses files except [save, grow, io.make_folders]
 
+spec fn ends_in_json(name: [u8]) -> Bool {
+  name is [.., '.', 'j' | 'J', 's' | 'S', 'o' | 'O', 'n' | 'N']
+}
+
+// This is the only call that can replace a file, and it's never given a recipe's name.
+claim before io.save_or_print(out, _) {
+  if out is some(path) { not ends_in_json(path.display().bytes) }
+}
+
 // Grows seashell markings into border strips that repeat from side to side.
 type Command =
   | find(Find)                    // search for borders, and save the closest with their recipes

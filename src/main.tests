@@ -1,4 +1,5 @@
 // These tests run the real main on a simulated machine.
+import file_details
 import system { FakeDisk }
 import server/scenarios {
   CommandResult, check_concurrent, read_file, read_file_bytes, run_command, write_file,
@@ -313,6 +314,46 @@ test "grow doesn't write over another recipe, or make a picture with such a name
     expect run_command("grow a.json --length 60 -o NEW.JSON") == refusal(2, json_refusal)
     expect read_file_bytes("NEW.JSON") is none
     expect run_command("grow a.json -o a.json.ppm") == CommandResult {}
+  })
+}
+
+test "grow refuses just the names that end in .json, even at the end of links" with scenarios {
+  refused = ["b.json", "b.JSON", "b.jSoN", ".json", "b.ppm.json", "é.Json"]
+  allowed = ["json", "bjson", "b.jso", "b.jsonl", "b.json.ppm", "b.json."]
+  (name, links, is_there) = (each(refused[..] + allowed), each(0..=2), each(false, true))
+  with_tool(() => {
+    if is_there { write_file(name, "mine") }
+    var out: Text = name
+    for link in 0..links {
+      file_details.make_symlink_below(io.Folder.open_to_edit("."), "link{link}.ppm", out)
+      out = "link{link}.ppm"
+    }
+
+    (before, grown) = (read_file_bytes(name), run_command("grow waves.json -o {out}"))
+    if refused.has(name) {
+      expect grown == refusal(2, json_refusal) and read_file_bytes(name) == before
+    } else {
+      expect grown == CommandResult {}
+      expect read_file_bytes(name) == ppm.encode(waves.grow(), ink_on_paper)
+    }
+  })
+}
+
+test "a name that ends in .json is refused as such, even if it can't be written" with scenarios {
+  out = each("missing/b.json", "waves.json/b.json", "loop.json", "folder.json")
+  with_tool(() => {
+    file_details.make_symlink("loop.json", "loop.json")
+    io.make_folders("folder.json")
+    expect run_command("grow waves.json -o {out}") == refusal(2, json_refusal)
+  })
+}
+
+test "the recipe that's being read is kept under any name" with scenarios {
+  with_tool(() => {
+    write_file("waves.txt", waves_recipe())
+    expect run_command("grow waves.txt -o ./waves.txt")
+      == refusal(2, "--out would overwrite the recipe")
+    expect read_file("waves.txt") == waves_recipe()
   })
 }
 
