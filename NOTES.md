@@ -17,6 +17,7 @@
 10. Each repeat in a long strip is the recipe's own picture, pixel for pixel, bands included.
 11. A strip that's written with `--length` is exactly that wide.
 12. A search never gives me a border that lost a mark over twice its listed size in height.
+13. `grow` never writes to a name that ends in `.json`.
 
 ## Other rules
 - The field is the plan's rows, after any dropping and without any bands. A mark is cut if it has a
@@ -67,11 +68,11 @@
 - A file's name has its recipe's checksum, so a later search adds to a folder. If a different
   recipe or picture has that name, such as one that was edited, it adds -2, -3 and so on.
 - If a search can't write one of its borders, it stops and lists nothing. Those before it stay saved.
-- `grow` replaces the picture at `--out`, but refuses to write over the recipe that it's reading.
 - `grow` gives a `--length` just if the picture would start over, pixel for pixel, right after the
   strip's end. That's any multiple of the recipe's width, or of a shorter stretch that the picture
   repeats exactly. Any other length exits with 2, even if it only cuts through bare ground.
-- A blank or solid run exits with 1 at any `--length` from 1 to 65535, even one that wouldn't join.
+- A blank or solid run exits with 1 at any `--length` from 1 to 65535, even one that wouldn't join,
+  and even if `--out` would be refused.
 - The spec gives no limits. The ranges in `find --help` keep the arithmetic in range. A strip is held
   in memory, at its full length and about four bytes a pixel, while it's written. A search holds one
   for each core.
