@@ -3,7 +3,7 @@ import ./field
 import ./growth { Plan }
 import ./marks
 import ./reading { Reading }
-import ./strip { Tone }
+import ./strip { Strip, Tone }
 
 // No mark that's dropped from this plan's rows is taller than twice the listed size.
 pub spec fn is_unbitten(plan: Plan, drop: Tone?, measured: Reading) -> Bool {
@@ -26,6 +26,8 @@ pub type Border {
   claim reading.measure(field.grow(@plan, @drop)) is some(again) and identical(again, @measured)
   claim if @drop is some(tone) { tone.is_dark == @measured.is_dark }
   claim is_unbitten(@plan, @drop, @measured)
+
+pub fn Border.field(self) -> Strip { field.grow(@plan, @drop) }
 
 // Returns none if the run goes blank or solid, or is nothing like any texture. It also does if the
 // field's main marks aren't in the tone that was dropped, since they could still be cut, or if a

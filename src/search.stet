@@ -57,6 +57,14 @@ fn attempt(wanted: Request, effort: Effort, number: Int) -> Border? {
   best
 }
 
+spec fn has_no_copies(borders: [Border]) -> Bool {
+  every later in 0..borders.size {
+    every earlier in 0..later {
+      not strip.are_copies(borders[earlier].field(), borders[later].field())
+    }
+  }
+}
+
 // Returns up to `keep` matches, closest first.
 fn closest(offered: [Border], wanted: Request, keep: Count) -> List<Border> {
   claim result.size == min(keep, offered.count(found => is_match(found, wanted)))
@@ -89,6 +97,7 @@ pub fn find(wanted: Request, effort: Effort, keep: Count) -> List<Border> {
   claim every found in result { guesses.suits(found.plan, wanted) }
   claim every found in result { (found.drop is not none) == wanted.whole }
   claim result.size <= keep
+  claim has_no_copies(result)
   claim every at in 1..result.size {
     wanted.distance(result[at - 1].measured) <= wanted.distance(result[at].measured)
   }

@@ -73,3 +73,35 @@ test "a search for whole marks drops their own tone, and ranks by what's left" {
   expect readings.map(measured => wanted.distance(measured)).is_sorted()
   expect (readings[0].darkness - F64(darkness)).abs() <= 4.0
 }
+
+fn is_slid_copy(found: Border, other: Border) -> Bool {
+  (rows, other_rows) = (found.field().rows, other.field().rows)
+  for turn in 0..found.plan.width {
+    if rows.map(row => row[turn..] + row[..turn]) == other_rows { return true }
+  }
+
+  false
+}
+
+test "a search gives the closest matches, less each copy of an earlier one" {
+  set_time_limit(120s)
+
+  // A strip this narrow has room for few patterns.
+  wanted = Request { ..small(:stripes), size: 3, width: 24, height: 12, straight: true }
+  effort = Effort { seed: 1, attempts: 150, runs: 80 }
+  matches = List
+    .filled_by(effort.attempts, number => attempt(wanted, effort, number))
+    .filter_map(outcome => outcome)
+    .filter(found => found.measured.label() == :stripes)
+
+  var expected = List<Border>()
+  for found in matches.sorted_by(found => wanted.distance(found.measured)) {
+    if not expected.any(kept => is_slid_copy(kept, found)) { expected.push(found) }
+  }
+
+  expect matches.size - expected.size >= 5
+  for keep in 1..=effort.attempts {
+    expect closest(matches, wanted, keep).map(found => found.plan.seed)
+      == expected.first_items(keep).map(found => found.plan.seed)
+  }
+}

@@ -99,3 +99,8 @@ pub spec fn is_turned(picture: Strip, turned: Strip, turn: Int) -> Bool {
       }
     }
 }
+
+// Sliding one round its join, by some columns or none, gives the other.
+pub spec fn are_copies(picture: Strip, other: Strip) -> Bool {
+  any turn in 0..picture.width { is_turned(picture, other, turn) }
+}
