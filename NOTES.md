@@ -9,7 +9,7 @@
    is plain.
 4. A strip's label, size and darkness are measured from its field alone, whatever I asked for, and a
    search only gives me strips with the label that I asked for.
-5. No closer match is thrown away to keep a worse one.
+5. No closer match is thrown away to keep a worse one, unless it's a copy of one that's kept.
 6. A search never leaves me a picture without its recipe.
 7. A search never replaces or removes a file of mine.
 8. With `--whole`, no mark of the listed tone touches the field's top or bottom row.
@@ -18,6 +18,7 @@
 11. A strip that's written with `--length` is exactly that wide.
 12. A search never gives me a border that lost a mark over twice its listed size in height.
 13. `grow` never writes to a name that ends in `.json`.
+14. One search never gives me the same border twice, however it's slid.
 
 ## Other rules
 - The field is the plan's rows, after any dropping and without any bands. A mark is cut if it has a
@@ -64,7 +65,8 @@
 - Closeness also counts how clean the marks are, and how evenly they fill the strip. Teeth on
   stripes, or none with `--straight`, are a preference in the same way.
 - Each attempt offers only its best run, so rule 5 compares the runs within an attempt, and then the
-  attempts. Otherwise the results would be near copies of each other.
+  attempts. Otherwise the results would be near copies of each other. Of two that are equally close,
+  the earlier attempt's is listed first, and is the one that's kept if they're copies.
 - A file's name has its recipe's checksum, so a later search adds to a folder. If a different
   recipe or picture has that name, such as one that was edited, it adds -2, -3 and so on.
 - If a search can't write one of its borders, it stops and lists nothing. Those before it stay saved.

@@ -1,4 +1,5 @@
 // A run that survived: its plan, and what the field that grows from it measures.
+import ./copies
 import ./field
 import ./growth { Plan }
 import ./marks
@@ -21,13 +22,37 @@ pub type Border {
   pub readonly plan: Plan,
   pub readonly drop: Tone?,
   pub readonly measured: Reading,
+  pub readonly fingerprint: u64,
 }
   claim field.survives(@plan, @drop)
   claim reading.measure(field.grow(@plan, @drop)) is some(again) and identical(again, @measured)
   claim if @drop is some(tone) { tone.is_dark == @measured.is_dark }
   claim is_unbitten(@plan, @drop, @measured)
+  claim @fingerprint == copies.fingerprint(field.grow(@plan, @drop))
 
 pub fn Border.field(self) -> Strip { field.grow(@plan, @drop) }
+
+pub spec fn are_copies(found: Border, other: Border) -> Bool {
+  opaque
+
+  found.field() returns _
+    and other.field() returns _
+    and strip.are_copies(found.field(), other.field())
+}
+
+pub proof fn copies_share_a_fingerprint(found: Border, other: Border) {
+  claim if are_copies(found, other) { found.fingerprint == other.fingerprint }
+
+  copies.share_a_fingerprint(found.field(), other.field())
+}
+
+// Fingerprints tell nearly all other borders apart, without growing them again.
+pub fn Border.is_copy(self, other: Border) -> Bool {
+  claim result == are_copies(self, other)
+
+  proof copies_share_a_fingerprint(self, other)
+  @fingerprint == other.fingerprint and copies.is_copy(@field(), other.field())
+}
 
 // Returns none if the run goes blank or solid, or is nothing like any texture. It also does if the
 // field's main marks aren't in the tone that was dropped, since they could still be cut, or if a
@@ -46,5 +71,5 @@ pub fn grow(plan: Plan, drop: Tone? = none) -> Border? {
   measured = try reading.measure(picture)
   if drop is some(tone) and tone.is_dark != measured.is_dark { return none }
   if tallest_dropped > 2 * measured.listed_size() { return none }
-  Border { plan, drop, measured }
+  Border { plan, drop, measured, fingerprint: copies.fingerprint(picture) }
 }

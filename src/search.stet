@@ -59,15 +59,83 @@ fn attempt(wanted: Request, effort: Effort, number: Int) -> Border? {
 
 spec fn has_no_copies(borders: [Border]) -> Bool {
   every later in 0..borders.size {
+    every earlier in 0..later { not border.are_copies(borders[earlier], borders[later]) }
+  }
+}
+
+// Scoring can panic, so this only compares the scores that it returns.
+spec fn is_as_close(kept: Border, found: Border, wanted: Request) -> Bool {
+  opaque
+
+  not (wanted.distance(kept.measured) returns _ and wanted.distance(found.measured) returns _)
+    or wanted.distance(kept.measured) <= wanted.distance(found.measured)
+}
+
+// The match was kept, or a copy that's as close was, or all the room went to ones that are as
+// close.
+spec fn is_treated_fairly(found: Border, picked: [Border], wanted: Request, keep: Count) -> Bool {
+  (any kept in picked { identical(kept, found) })
+    or (any kept in picked {
+      border.are_copies(kept, found) and is_as_close(kept, found, wanted)
+    })
+    or (picked.size == keep and every kept in picked { is_as_close(kept, found, wanted) })
+}
+
+// The positions are in order, and no two of their borders are copies.
+spec fn are_distinct(picked: [Int], borders: [Border]) -> Bool {
+  (every kept in picked { 0 <= kept < borders.size }) and every later in 0..picked.size {
     every earlier in 0..later {
-      not strip.are_copies(borders[earlier].field(), borders[later].field())
+      picked[earlier] < picked[later]
+        and not border.are_copies(borders[picked[earlier]], borders[picked[later]])
     }
   }
 }
 
-// Returns up to `keep` matches, closest first.
+// The border at this position was picked, or an earlier copy of it was.
+spec fn is_represented(at: Int, picked: [Int], borders: [Border]) -> Bool {
+  require 0 <= at < borders.size
+
+  any kept in picked {
+    kept == at or (0 <= kept < at and border.are_copies(borders[kept], borders[at]))
+  }
+}
+
+// Returns the positions of the first `keep` borders that aren't copies of earlier ones.
+fn first_distinct(borders: [Border], keep: Count) -> List<Int> {
+  claim result.size <= keep and are_distinct(result, borders)
+  claim every at in 0..borders.size {
+    is_represented(at, result, borders)
+      or (result.size == keep and every kept in result { kept < at })
+  }
+
+  var picked = List<Int>(), fingerprints = Set<u64>()
+  for at, found in borders {
+    invariant picked.size <= keep and are_distinct(picked, borders)
+    invariant every kept in picked {
+      0 <= kept < at and fingerprints.has(borders[kept].fingerprint)
+    }
+
+    invariant every done in 0..at { is_represented(done, picked, borders) }
+
+    if picked.size == keep { break }
+    if fingerprints.has(found.fingerprint) and picked.any(kept => borders[kept].is_copy(found)) {
+      continue
+    }
+
+    prove every kept in picked { not border.are_copies(borders[kept], found) } by {
+      border.copies_share_a_fingerprint(borders[kept], found)
+    }
+
+    fingerprints.add(found.fingerprint)
+    picked.push(at)
+  }
+
+  picked
+}
+
+// Returns up to `keep` matches, closest first. Of any that are copies, only the first is kept.
 fn closest(offered: [Border], wanted: Request, keep: Count) -> List<Border> {
-  claim result.size == min(keep, offered.count(found => is_match(found, wanted)))
+  claim result.size <= keep and has_no_copies(result)
   claim every kept in result { is_match(kept, wanted) }
   claim every kept in result {
     any found in offered { identical(kept, found) }
@@ -79,17 +147,30 @@ fn closest(offered: [Border], wanted: Request, keep: Count) -> List<Border> {
 
   // No match is dropped for one that's further off.
   claim every found in offered {
-    if is_match(found, wanted) and not (any kept in result { identical(kept, found) }) {
-      every kept in result {
-        wanted.distance(kept.measured) <= wanted.distance(found.measured)
-      }
-    }
+    if is_match(found, wanted) { is_treated_fairly(found, result, wanted, keep) }
   }
 
   var matches = offered.filter(found => is_match(found, wanted))
   matches.sort_by(found => wanted.distance(found.measured))
-  matches.truncate(keep)
-  matches
+  prove every later in 0..matches.size {
+    every earlier in 0..later { is_as_close(matches[earlier], matches[later], wanted) }
+  }
+
+  positions = first_distinct(matches, keep)
+  picked = positions.map(at => matches[at])
+  prove every at in 1..picked.size { is_as_close(picked[at - 1], picked[at], wanted) }
+  prove has_no_copies(picked)
+  prove every at in 0..matches.size { is_treated_fairly(matches[at], picked, wanted, keep) } by {
+    cases is_represented(at, positions, matches)
+  }
+
+  prove every found in offered {
+    if is_match(found, wanted) {
+      any at in 0..matches.size { identical(matches[at], found) }
+    }
+  }
+
+  picked
 }
 
 pub fn find(wanted: Request, effort: Effort, keep: Count) -> List<Border> {
@@ -102,14 +183,9 @@ pub fn find(wanted: Request, effort: Effort, keep: Count) -> List<Border> {
     wanted.distance(result[at - 1].measured) <= wanted.distance(result[at].measured)
   }
 
-  // An attempt's match is only left out if there's no room, and all that are kept are as close.
   claim every number in 0..effort.attempts {
-    if attempt(wanted, effort, number) is some(found)
-        and is_match(found, wanted)
-        and not (any kept in result { identical(kept, found) }) {
-      result.size == keep and every kept in result {
-        wanted.distance(kept.measured) <= wanted.distance(found.measured)
-      }
+    if attempt(wanted, effort, number) is some(found) and is_match(found, wanted) {
+      is_treated_fairly(found, result, wanted, keep)
     }
   }
 

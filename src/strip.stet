@@ -100,6 +100,21 @@ pub spec fn is_turned(picture: Strip, turned: Strip, turn: Int) -> Bool {
     }
 }
 
+// Read from column `turn` and on round the join, this is the other picture.
+pub fn Strip.turns_into(self, other: Strip, turn: Int) -> Bool {
+  require 0 <= turn < @width
+  claim result == is_turned(self, other, turn)
+
+  if other.width != @width or other.height() != @height() { return false }
+
+  rest = @width - turn
+  for y, row in @rows {
+    if row[turn..] != other.rows[y][..rest] or row[..turn] != other.rows[y][rest..] { return false }
+  }
+
+  true
+}
+
 // Sliding one round its join, by some columns or none, gives the other.
 pub spec fn are_copies(picture: Strip, other: Strip) -> Bool {
   any turn in 0..picture.width { is_turned(picture, other, turn) }

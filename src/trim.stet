@@ -10,15 +10,6 @@ pub spec fn repeats(laid: Strip, picture: Strip) -> Bool {
     }
 }
 
-// Read from column `cut` and on round the join, the picture is the same as from its left edge.
-fn starts_over_at(picture: Strip, cut: Int) -> Bool {
-  require 0 <= cut < picture.width
-  claim result == strip.is_turned(picture, picture, cut)
-
-  rest = picture.width - cut
-  picture.rows.all(row => row[cut..] == row[..rest] and row[..cut] == row[rest..])
-}
-
 // Returns none if the trim would stop partway through the pattern, so that its sides wouldn't join.
 pub fn lay(picture: Strip, length: Side) -> Strip? {
   claim never panics
@@ -27,7 +18,7 @@ pub fn lay(picture: Strip, length: Side) -> Strip? {
   claim (result is not none) == strip.is_turned(picture, picture, length % picture.width)
   claim if length % picture.width == 0 { result is not none }
 
-  if not starts_over_at(picture, length % picture.width) { return none }
+  if not picture.turns_into(picture, length % picture.width) { return none }
 
   rows = picture.rows.map(row => List.filled_by(length, x => row[x % picture.width]))
   Strip { width: length, rows }
