@@ -674,6 +674,63 @@ test "a border takes the first name that fits it, and changes nothing else in th
   expect Map.of(io.list_names("."), file => (file, io.read("./{file}"))) == expected
 }
 
+type Obstacle =
+  | folder
+  | pipe
+  | unreadable_file
+  | dangling_link
+  | link_outside
+  | link_to_folder
+  | link_through_file
+  | looping_link
+
+fn Obstacle.place(self, path: Path) {
+  match self {
+    :folder => io.make_folders(path)
+    :pipe => file_details.make_pipe(path, 0o644)
+    :unreadable_file => {
+      io.save(path, "mine")
+      file_details.chmod(path, 0)
+    }
+    :dangling_link => file_details.make_symlink("nowhere", path)
+    :link_outside => file_details.make_symlink("../outside", path)
+    :link_to_folder => file_details.make_symlink(".", path)
+    :link_through_file => file_details.make_symlink("mine/below", path)
+    :looping_link => file_details.make_symlink("loop", path)
+  }
+}
+
+test "a name is taken by anything that can't be read as a file, and that's left alone"
+    with Fs, Disk, FileInfo, FileControl = FakeDisk.new() {
+  found = border.grow(waves) else panic("waves should grow stripes")
+  usual = save(found, ink_on_paper, [], ".")
+  io.make_folders("out")
+  io.save("outside", "mine")
+  io.save("out/mine", "mine")
+  file_details.make_symlink("loop", "out/loop")
+
+  obstacle = each(Obstacle.all)
+  for name in [usual, "{usual}-2"] { obstacle.place("out/{name}.{each("json", "ppm")}") }
+
+  before = Map.of(io.list_names("out"), name => (name, io.stat_no_follow("out/{name}")))
+  expect save(found, ink_on_paper, [], "out") == "{usual}-3"
+  expect io.list_names("out").size == before.size + 2 and io.read_text("outside") == "mine"
+  for name, stat in before { expect io.stat_no_follow("out/{name}") == stat }
+  for extension in ["json", "ppm"] {
+    expect io.read("out/{usual}-3.{extension}") == io.read("./{usual}.{extension}")
+  }
+}
+
+test "a folder that can't be entered or written still stops a search" with scenarios {
+  mode = each(0, 0o600, 0o500)
+  with_tool(() => {
+    io.make_folders("out")
+    file_details.chmod("out", mode)
+    stopped = run_command(small_search)
+    expect (stopped.exit_code, stopped.stdout) == (3, "")
+  })
+}
+
 test "a picture that appears after its name was chosen is kept, and reported"
     with Fs, Disk, FileInfo, FileControl = FakeDisk.new() {
   io.save("late.ppm", "theirs")
