@@ -68,7 +68,9 @@
   attempts. Otherwise the results would be near copies of each other. Of two that are equally close,
   the earlier attempt's is listed first, and is the one that's kept if they're copies.
 - A file's name has its recipe's checksum, so a later search adds to a folder. If a different
-  recipe or picture has that name, such as one that was edited, it adds -2, -3 and so on.
+  recipe or picture has that name, such as one that was edited, it adds -2, -3 and so on. It does the
+  same if what's there can't be read as a file, such as a folder, a dangling link or a link that leaves
+  the folder. That last kind also gets a warning on standard error.
 - If a search can't write one of its borders, it stops and lists nothing. Those before it stay saved.
 - `grow` gives a `--length` just if the picture would start over, pixel for pixel, right after the
   strip's end. That's any multiple of the recipe's width, or of a shorter stretch that the picture

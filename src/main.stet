@@ -96,9 +96,18 @@ type Failure { problem: Problem, message: Text }
 fn recipe_path(folder: Path, name: Str) -> Path { "{folder}/{name}.json" }
 fn picture_path(folder: Path, name: Str) -> Path { "{folder}/{name}.ppm" }
 
-fn is_taken(path: Path, contents: [u8]) -> Bool { io.exists(path) and io.read(path) != contents }
+// Returns false for anything that can't be read as a file, such as a folder or a dangling link.
+fn has_contents(path: Path, contents: [u8]) -> Bool {
+  had = io.read(path, max_bytes: contents.size) catch _ { return false }
+  had == contents
+}
 
-// Returns false if the file has other contents, which it leaves alone.
+// Fails if the folder can't be looked in, since no other name would do any better.
+fn is_taken(path: Path, contents: [u8]) -> Bool {
+  io.exists(path) and not has_contents(path, contents)
+}
+
+// Returns false if something else has the name, which it leaves alone.
 fn save_unless_taken(path: Path, contents: [u8]) -> Bool {
   claim before io.save_new(made, written, _) { identical(made, path) and written == contents }
   claim if succeeds and result {
@@ -107,7 +116,7 @@ fn save_unless_taken(path: Path, contents: [u8]) -> Bool {
   }
 
   io.save_new(path, contents) catch io.Error { reason: :exists, .. } {
-    if io.read(path) != contents { return false }
+    if not has_contents(path, contents) { return false }
 
     // The search that wrote it may have stopped before it was durable.
     io.sync(path)
