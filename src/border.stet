@@ -32,6 +32,7 @@ pub type Border {
 
 pub fn Border.field(self) -> Strip { field.grow(@plan, @drop) }
 
+// Growing could run out of memory, so a proof has to ask that it returns.
 pub spec fn are_copies(found: Border, other: Border) -> Bool {
   opaque
 

@@ -30,10 +30,7 @@ fn column_hashes(picture: Strip) -> List<u64> {
   claim every x in 0..picture.width { result[x] == column_hash(picture, x, picture.rows.size) }
 
   var hashes = List.filled(picture.width, u64(0))
-  for y, row in picture.rows {
-    invariant hashes.size == picture.width
-    invariant every x in 0..picture.width { hashes[x] == column_hash(picture, x, y) }
-
+  for row in picture.rows {
     hashes = List.filled_by(picture.width, x => extended(hashes[x], u64(row[x])))
   }
 

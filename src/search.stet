@@ -110,12 +110,14 @@ fn first_distinct(borders: [Border], keep: Count) -> List<Int> {
 
   var picked = List<Int>(), fingerprints = Set<u64>()
   for at, found in borders {
+    // The claims hold of the borders so far.
     invariant picked.size <= keep and are_distinct(picked, borders)
+    invariant every done in 0..at { is_represented(done, picked, borders) }
+
+    // So a border with a new fingerprint needn't be compared with each of a large number of picks.
     invariant every kept in picked {
       0 <= kept < at and fingerprints.has(borders[kept].fingerprint)
     }
-
-    invariant every done in 0..at { is_represented(done, picked, borders) }
 
     if picked.size == keep { break }
     if fingerprints.has(found.fingerprint) and picked.any(kept => borders[kept].is_copy(found)) {
