@@ -345,6 +345,25 @@ test "a name that ends in .json is refused as such, even if it can't be written"
     file_details.make_symlink("loop.json", "loop.json")
     io.make_folders("folder.json")
     expect run_command("grow waves.json -o {out}") == refusal(2, json_refusal)
+    expect read_file("waves.json") == waves_recipe()
+  })
+}
+
+test "any other name that can't be looked up is a failure to write" with scenarios {
+  out = each("waves.json/b.ppm", "loop.ppm")
+  with_tool(() => {
+    file_details.make_symlink("loop.ppm", "loop.ppm")
+    failed = run_command("grow waves.json -o {out}")
+    expect failed.exit_code == 3 and failed.stderr.starts_with("seashell: can't write: ")
+  })
+}
+
+test "a link to the recipe that's being read is refused as that recipe" with scenarios {
+  out = each("link.ppm", "link.json")
+  with_tool(() => {
+    file_details.make_symlink("waves.json", "./{out}")
+    expect run_command("grow waves.json -o {out}") == refusal(2, "--out would overwrite the recipe")
+    expect read_file("waves.json") == waves_recipe()
   })
 }
 
@@ -420,6 +439,15 @@ test "a strip can end inside a repeat, just where the picture starts over" with 
       expect grown.stdout.starts_with("P6\n{length} 24\n") == (length % 20 == 0)
     }
   )
+}
+
+test "a picture that repeats every 20 pixels is laid to 80, and refused at 50" with scenarios {
+  with_tool(() => {
+    expect checksum_of_picture(even_dots, options: "--length 80") == 1959785983
+
+    refused = grow_as_text(even_dots, options: "--length 50")
+    expect (refused.exit_code, refused.stdout) == (2, "") and refused.stderr.contains("partway")
+  })
 }
 
 test "a length that can't be given leaves the file at --out as it was" with scenarios {
@@ -523,6 +551,20 @@ test "a border of whole marks is saved with its edges, and grows again" with sce
   })
 }
 
+test "a search for whole dots with bands keeps its names, listing and pixels" with scenarios {
+  shape = "--whole --bands pale:1,dark:2 --size 6 --darkness 25 --width 36 --height 30"
+  dyes = "--pigment #232323 --ground #2e2e2e"
+  stdout = "dots-0f704d25.ppm: 8 dark dots, 6 px across, 26% dark\n"
+    + "dots-1a3402de.ppm: 8 dark dots, 6 px across, 23% dark\n"
+  with_tool(() => {
+    expect run_command("find dots {shape} {dyes} --attempts 4 --runs 80 --keep 2 -o out")
+      == CommandResult { stdout }
+
+    grown = run_command("grow out/dots-0f704d25.json -o -")
+    expect (grown.exit_code, crc.crc32(0, grown.stdout)) == (0, 1688169057)
+  })
+}
+
 // Returns the message. This folder can't be made, so a search that got that far would exit with 3.
 fn early_refusal(arguments: Str) -> Text {
   refused = run_command("find {arguments} -o waves.json")
@@ -605,6 +647,21 @@ test "a repeated search leaves a retouched picture alone" with scenarios {
     again = saved_name(run_command(small_search))
     expect read_file_bytes("out/{name}.ppm") == retouched
     expect again == "{name}-2" and read_file_bytes("out/{again}.ppm") == original
+  })
+}
+
+test "a search passes an edited recipe and a retouched picture, and takes -3" with scenarios {
+  shape = "--size 8 --darkness 70 --width 60 --height 30"
+  stdout = "tents-d832a992-3.ppm: 27 pale tents, 8 px across, sloping 45 degrees, 72% dark\n"
+    + "tents-7bbf1109.ppm: 24 pale tents, 7 px across, sloping 45 degrees, 71% dark\n"
+  with_tool(() => {
+    io.make_folders("out")
+    write_file("out/tents-d832a992.json", "edited\n")
+    write_file("out/tents-d832a992-2.ppm", "retouched\n")
+    expect run_command("find tents {shape} --attempts 4 --runs 80 --keep 2 -o out")
+      == CommandResult { stdout }
+    expect read_file("out/tents-d832a992.json") == "edited\n"
+    expect read_file("out/tents-d832a992-2.ppm") == "retouched\n"
   })
 }
 
