@@ -1,17 +1,15 @@
 // The command line, and all reading and writing of files.
 import cli
 import colors
-import crc
 import file_details
 import io
 import system
 import ./bands { Band }
-import ./border { Border }
 import ./field
-import ./growth { Plan }
 import ./ppm { Palette }
-import ./recipe { Edges, Recipe }
+import ./recipe { Recipe }
 import ./request { Request }
+import ./saving
 import ./search
 import ./shapes { Texture }
 import ./strip { Side, Strip }
@@ -23,8 +21,9 @@ claim before ppm.encode(picture, _) {
   any source: Recipe { trim.repeats(picture, source.grow()) and source.survives() }
 }
 
-// So that nothing gets round the claims on `save`, a search writes and removes files nowhere else.
-claim never uses files except [save, grow, io.make_folders]
+// So that nothing gets round the claims on `saving.save`, a search writes and removes files nowhere
+// else.
+claim never uses files except [saving.save, grow, io.make_folders]
 
 spec fn ends_in_json(name: [u8]) -> Bool {
   name is [.., '.', 'j' | 'J', 's' | 'S', 'o' | 'O', 'n' | 'N']
@@ -93,99 +92,10 @@ table Problem | exit_code: u8 {
 
 type Failure { problem: Problem, message: Text }
 
-fn recipe_path(folder: Path, name: Str) -> Path { "{folder}/{name}.json" }
-fn picture_path(folder: Path, name: Str) -> Path { "{folder}/{name}.ppm" }
-
-// Returns false for anything that can't be read as a file, such as a folder or a dangling link.
-fn has_contents(path: Path, contents: [u8]) -> Bool {
-  had = io.read(path, max_bytes: contents.size) catch _ { return false }
-  had == contents
-}
-
-// Fails if the folder can't be looked in, since no other name would do any better.
-fn is_taken(path: Path, contents: [u8]) -> Bool {
-  io.exists(path) and not has_contents(path, contents)
-}
-
-// Returns false if something else has the name, which it leaves alone.
-fn save_unless_taken(path: Path, contents: [u8]) -> Bool {
-  claim before io.save_new(made, written, _) { identical(made, path) and written == contents }
-  claim if succeeds and result {
-    io.save_new returned _
-      or any io.read(checked, _) returned had { identical(checked, path) and had == contents }
-  }
-
-  io.save_new(path, contents) catch io.Error { reason: :exists, .. } {
-    if not has_contents(path, contents) { return false }
-
-    // The search that wrote it may have stopped before it was durable.
-    io.sync(path)
-    io.sync_parent(path)
-  }
-
-  true
-}
-
-// Names come from the recipe's checksum, so that searches can share a folder. Even so, a name can
-// be taken, most likely by this recipe or its picture after a designer has edited it. Returns the
-// first name that's free for both.
-fn save_recipe(saved: Recipe, picture: [u8], texture: Texture, folder: Path) -> Text {
-  claim if succeeds {
-    any save_unless_taken(path, written) returned true {
-      identical(path, recipe_path(folder, result)) and written == saved.encode().bytes
-    }
-  }
-
-  contents = saved.encode()
-  usual_name = "{texture.name}-{crc.crc32(0, contents).hex(8)}"
-  var name = usual_name, number = 1
-  while is_taken(picture_path(folder, name), picture)
-      or not save_unless_taken(recipe_path(folder, name), contents) {
-    number += 1
-    name = "{usual_name}-{number}"
-  }
-
-  name
-}
-
-// Fails if something else has taken the name since `save_recipe` chose it.
-fn save_picture(path: Path, picture: [u8]) {
-  claim if succeeds { save_unless_taken(path, picture) returned true }
-
-  if not save_unless_taken(path, picture) { fail io.error(path, :exists) }
-}
-
-// Returns the name that the picture shares with its recipe.
-fn save(found: Border, palette: Palette, ruled: [Band], folder: Path) -> Text {
-  // A picture is only written once a recipe that grows it has been saved under the same name.
-  claim before save_picture(path, written) {
-    any save_recipe(kept, _, _, kept_in) returned kept_as {
-      identical(path, picture_path(kept_in, kept_as))
-        and written == ppm.encode(kept.grow(), kept.palette)
-    }
-  }
-
-  claim never uses files except [save_recipe, save_picture]
-  claim if succeeds {
-    any save_picture(path, written) returned _ {
-      identical(path, picture_path(folder, result))
-        and written == ppm.encode(bands.around(field.grow(found.plan, found.drop), ruled), palette)
-    }
-  }
-
-  is_finished = found.drop is not none or not ruled.is_empty()
-  edges: Edges? = if is_finished { Edges { drop: found.drop, bands: ruled } } else { none }
-  saved = Recipe { note: found.measured.describe(), palette, plan: found.plan, edges }
-  picture = ppm.encode(saved.grow(), palette)
-  name = save_recipe(saved, picture, found.measured.likeness, folder)
-  save_picture(picture_path(folder, name), picture)
-  name
-}
-
 spec fn has_saved_all() -> Bool {
   any search.find(_, _, _) returned picked {
     every found in picked {
-      any save(saved, _, _, _) returned _ { identical(saved, found) }
+      any saving.save(saved, _, _, _) returned _ { identical(saved, found) }
     }
   }
 }
@@ -194,11 +104,11 @@ fn find(options: Find) {
   // A search only adds files. None of these calls can replace or remove one.
   claim never uses files except [files.read, io.make_folders, io.save_new, io.sync, io.sync_parent]
 
-  claim before save(saved, _, _, _) {
+  claim before saving.save(saved, _, _, _) {
     reading.measure(field.grow(saved.plan, saved.drop))?.label() == options.texture
   }
 
-  claim before save(saved, palette, ruled, _) {
+  claim before saving.save(saved, palette, ruled, _) {
     saved.plan.width == options.width
       and saved.plan.height + 2 * bands.thickness(ruled) == options.height
       and ruled == options.bands()
@@ -207,7 +117,7 @@ fn find(options: Find) {
   }
 
   // With --whole, the field's top and bottom rows have no pixel in the listed tone.
-  claim before save(saved, _, _, _) {
+  claim before saving.save(saved, _, _, _) {
     if field.grow(saved.plan, saved.drop) returns grown {
       if options.whole {
         not grown.rows[0].has(saved.measured.is_dark)
@@ -239,10 +149,10 @@ fn find(options: Find) {
   var listing = ""
   for place, found in borders {
     invariant every done in 0..place {
-      any save(saved, _, _, _) returned _ { identical(saved, borders[done]) }
+      any saving.save(saved, _, _, _) returned _ { identical(saved, borders[done]) }
     }
 
-    name = save(found, Palette { pigment, ground }, options.bands(), options.out.path())
+    name = saving.save(found, Palette { pigment, ground }, options.bands(), options.out.path())
     listing.add("{name}.ppm: {found.measured.describe()}\n")
   }
 
