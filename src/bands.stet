@@ -56,7 +56,7 @@ pub proof fn make_no_seam(field: Strip, turned: Strip, turn: Int, bands: [Band])
 }
 
 // Bands as they're written on the command line, such as pale:5,dark:2.
-pub data Listed { bands: List<Band> }
+pub data Listed { list: List<Band> = [] }
 
 fn parse_band(text: Str) -> Band? {
   (name, digits) = text.cut(':')
@@ -65,15 +65,15 @@ fn parse_band(text: Str) -> Band? {
 }
 
 pub Listed is Shown {
-  fn text(self) -> Text { @bands.map(band => "{band.tone.name}:{band.rows}").join(",") }
+  fn text(self) -> Text { @list.map(band => "{band.tone.name}:{band.rows}").join(",") }
 }
 
 pub Listed is FromText {
   misfit = "must be like pale:5,dark:2, with bands of at least one row that fit in --height"
 
   fn read(text: Str) -> Listed? {
-    var bands = List<Band>()
-    for part in text.split(',') { bands.push(try parse_band(part)) }
-    Listed { bands }
+    var list = List<Band>()
+    for part in text.split(',') { list.push(try parse_band(part)) }
+    Listed { list }
   }
 }

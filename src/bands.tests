@@ -10,5 +10,5 @@ test "with no bands, the picture is just its field" {
 }
 
 test "bands are read in the order that they're listed" {
-  expect Listed.read("pale:5,dark:2,dark:10")?.bands == [pale(5), dark(2), dark(10)]
+  expect Listed.read("pale:5,dark:2,dark:10")?.list == [pale(5), dark(2), dark(10)]
 }

@@ -1,17 +1,16 @@
 // The command line, and all reading and writing of files.
 import cli
-import colors
 import file_details
 import io
 import system
-import ./bands { Band }
+import ./bands { thickness }
+import ./command_line { Command, Find, Grow }
 import ./field
 import ./ppm { Palette }
 import ./recipe { Recipe }
 import ./request { Request }
 import ./saving
 import ./search
-import ./shapes { Texture }
 import ./strip { Side, Strip }
 import ./reading
 import ./trim
@@ -33,56 +32,6 @@ spec fn ends_in_json(name: [u8]) -> Bool {
 claim before io.save_or_print(out, _) {
   if out is some(path) { not ends_in_json(path.display().bytes) }
 }
-
-// Grows seashell markings into border strips that repeat from side to side.
-type Command =
-  | find(Find)                    // search for borders, and save the closest with their recipes
-  | grow(recipe: cli.File, Grow)  // make a picture again from its recipe
-
-data Find {
-  texture: Texture,  // tents, stripes or dots
-  out: cli.File,  // the folder to save them in
-  size: request.MarkSize = 24,  // pixels across one mark
-  darkness: request.Darkness = 35,  // how much of the strip has pigment, apart from any bands
-  straight: Bool,  // give stripes straight edges, without teeth
-  whole: Bool,  // drop the tents or dots that the top and bottom would cut
-  width: Side = 600,  // pixels in one repeat
-  height: Side = 160,  // rows in the picture, with any bands
-  ruled: bands.Listed?,  // plain rows along both edges, from the inside out, as in pale:5,dark:2
-  pigment: ppm.Dye = colors.rgb(0x64, 0x30, 0x1c),  // the color of the pigment
-  ground: ppm.Dye = colors.rgb(0xf6, 0xea, 0xd2),  // the color of the bare shell
-  keep: search.Count = 3,  // the most borders to save
-  seed: u64 = 1,  // another seed finds other borders
-  attempts: search.Count = 16,  // separate searches, which offer one border each
-  runs: search.Count = 300,  // settings to try in each attempt
-}
-  where pigment != ground, "--pigment and --ground are the same color",
-    texture == :stripes or not straight, "--straight is only for stripes",
-    texture != :stripes or not whole, "--whole is only for tents and dots",
-    2 * bands.thickness(ruled?.bands else []) < height, "--bands leaves no row of --height to grow"
-
-fn Find.bands(self) -> [Band] {
-  if @ruled is some(listed) { listed.bands } else { [] }
-}
-
-data Grow {
-  out: cli.FileOrDash,  // the PPM file to write, or - for standard output
-  length: Side?,        // repeat the picture to this width, such as a multiple of the recipe's
-}
-
-Command is cli.Cli
-
-Find is cli.Cli {
-  texture as "TEXTURE",
-  out as "-o --out FOLDER",
-  size as "--size PIXELS",
-  darkness as "--darkness PERCENT",
-  ruled as "--bands BANDS",
-  pigment as "--pigment COLOR",
-  ground as "--ground COLOR"
-}
-
-Grow is cli.Cli { out as "-o --out FILE", length as "--length PIXELS" }
 
 table Problem | exit_code: u8 {
   no_border   | 1
@@ -108,10 +57,10 @@ fn find(options: Find) {
     reading.measure(field.grow(saved.plan, saved.drop))?.label() == options.texture
   }
 
-  claim before saving.save(saved, palette, ruled, _) {
+  claim before saving.save(saved, palette, bands, _) {
     saved.plan.width == options.width
-      and saved.plan.height + 2 * bands.thickness(ruled) == options.height
-      and ruled == options.bands()
+      and saved.plan.height + 2 * thickness(bands) == options.height
+      and bands == options.bands.list
       and palette.pigment == options.pigment
       and palette.ground == options.ground
   }
@@ -138,7 +87,7 @@ fn find(options: Find) {
   Find { pigment, ground, keep, seed, attempts, runs, .. } = options
   io.make_folders(options.out.path())  // A bad folder is reported before the long wait.
 
-  height = options.height - 2 * bands.thickness(options.bands())
+  height = options.height - 2 * thickness(options.bands.list)
   wanted = Request { texture, size, darkness, width, height, straight, whole }
   borders = search.find(wanted, search.Effort { seed, attempts, runs }, keep)
   if borders.is_empty() {
@@ -152,7 +101,7 @@ fn find(options: Find) {
       any saving.save(saved, _, _, _) returned _ { identical(saved, borders[done]) }
     }
 
-    name = saving.save(found, Palette { pigment, ground }, options.bands(), options.out.path())
+    name = saving.save(found, Palette { pigment, ground }, options.bands.list, options.out.path())
     listing.add("{name}.ppm: {found.measured.describe()}\n")
   }
 

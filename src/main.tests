@@ -1,9 +1,11 @@
 // These tests run the real main on a simulated machine.
+import colors
 import crc
 import file_details
 import server/scenarios {
   CommandResult, check_concurrent, read_file, read_file_bytes, run_command, write_file,
 }
+import ./bands { Band }
 import ./border
 import ./dropping
 import ./growth { Plan }

@@ -2,7 +2,7 @@
 // picture.
 import crc
 import io
-import ./bands { Band }
+import ./bands { Band, around }
 import ./border { Border }
 import ./field
 import ./ppm { Palette }
@@ -10,7 +10,7 @@ import ./recipe { Edges, Recipe }
 import ./shapes { Texture }
 
 // Returns the name that the picture shares with its recipe.
-pub fn save(found: Border, palette: Palette, ruled: [Band], folder: Path) -> Text {
+pub fn save(found: Border, palette: Palette, bands: [Band], folder: Path) -> Text {
   // A picture is only written once a recipe that grows it has been saved under the same name.
   claim before save_picture(path, written) {
     any save_recipe(kept, _, _, kept_in) returned kept_as {
@@ -23,12 +23,12 @@ pub fn save(found: Border, palette: Palette, ruled: [Band], folder: Path) -> Tex
   claim if succeeds {
     any save_picture(path, written) returned _ {
       identical(path, picture_path(folder, result))
-        and written == ppm.encode(bands.around(field.grow(found.plan, found.drop), ruled), palette)
+        and written == ppm.encode(around(field.grow(found.plan, found.drop), bands), palette)
     }
   }
 
-  is_finished = found.drop is not none or not ruled.is_empty()
-  edges: Edges? = if is_finished { Edges { drop: found.drop, bands: ruled } } else { none }
+  is_finished = found.drop is not none or not bands.is_empty()
+  edges: Edges? = if is_finished { Edges { drop: found.drop, bands } } else { none }
   saved = Recipe { note: found.measured.describe(), palette, plan: found.plan, edges }
   picture = ppm.encode(saved.grow(), palette)
   name = save_recipe(saved, picture, found.measured.likeness, folder)
