@@ -1,11 +1,12 @@
 // The command line, and all reading and writing of files.
 import cli
-import file_details
 import io
 import system
 import ./bands { thickness }
 import ./command_line { Command, Find, Grow }
+import ./failure { Failure }
 import ./field
+import ./out_file
 import ./ppm { Palette }
 import ./recipe { Recipe }
 import ./request { Request }
@@ -32,14 +33,6 @@ spec fn ends_in_json(name: [u8]) -> Bool {
 claim before io.save_or_print(out, _) {
   if out is some(path) { not ends_in_json(path.display().bytes) }
 }
-
-table Problem | exit_code: u8 {
-  no_border   | 1
-  bad_input   | 2
-  lost_output | 3
-}
-
-type Failure { problem: Problem, message: Text }
 
 spec fn has_saved_all() -> Bool {
   any search.find(_, _, _) returned picked {
@@ -120,30 +113,6 @@ fn lay_or_refuse(repeat: Strip, length: Side) -> Strip {
   }
 }
 
-fn is_recipe_name(path: Path) -> Bool { path.display().lower_ascii().ends_with(".json") }
-
-// The file that a save would write. It doesn't follow some links, such as one to standard output.
-fn link_target(path: Path) -> Path {
-  file_details.resolve_link(path) catch io.Error { reason: :denied, .. } { path }
-}
-
-// Fails if a picture at `out` would replace the recipe that's being read, or take a recipe's name.
-fn protect_recipes(source: Path, out: Path) {
-  // A recipe's name is refused below, even if it can't be looked up.
-  is_source = io.is_same_file(source, out) catch e {
-    if is_recipe_name(out) { false } else { fail e }
-  }
-
-  if is_source {
-    fail Failure { problem: :bad_input, message: "--out would overwrite the recipe" }
-  }
-
-  if is_recipe_name(out) or is_recipe_name(link_target(out)) {
-    message = "--out leads to a name that ends in .json, which is kept for recipes"
-    fail Failure { problem: :bad_input, message }
-  }
-}
-
 fn grow(file: cli.File, options: Grow) {
   claim before ppm.encode(grown, palette) {
     any recipe.decode(_) returned read_back {
@@ -173,7 +142,7 @@ fn grow(file: cli.File, options: Grow) {
 
   if options.length is some(length) { picture = lay_or_refuse(picture, length) }
 
-  if options.out.path() is some(out) { protect_recipes(file.path(), out) }
+  if options.out.path() is some(out) { out_file.protect_recipes(file.path(), out) }
 
   io.save_or_print(options.out.path(), add => add(ppm.encode(picture, saved.palette)))
 }
