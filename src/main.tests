@@ -9,7 +9,11 @@ import ./bands { Band }
 import ./border
 import ./dropping
 import ./growth { Plan }
+import ./ppm { Palette }
 import ./recipe { Edges }
+import ./request { Request }
+import ./search
+import ./strip { Strip }
 import ./ring
 import ./samples {
   bars, close_dots, cuff, dark, dying, even_dots, ink_on_paper, pale, pale_dots, small_tents,
