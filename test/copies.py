@@ -1,27 +1,25 @@
 #!/usr/bin/env python3
 """One search never gives the same border twice, however it's slid."""
 import itertools
-import os
-import subprocess
-from pathlib import Path
+
+from helpers import attempt, read_listing, saved_picture, tone_rows
 
 
-def columns(name):
-    _, sides, _, pixels = Path(f"out/{name}").read_bytes().split(b"\n", 3)
-    width = int(sides.split()[0])
-    return [pixels[3 * x :: 3 * width] for x in range(width)]
+def columns(border):
+    return list(zip(*tone_rows(saved_picture(border))))
 
 
 def search(options):
     """Returns the checksums in the listed names, and what was printed as an error."""
-    command = [os.environ["PROGRAM"], "find", *options.split(), "-o", "out"]
-    ended = subprocess.run(command, check=True, capture_output=True, text=True)
-    names = [line.split(":")[0] for line in ended.stdout.splitlines()]
-    for pair in itertools.combinations(names, 2):
+    code, listing, errors = attempt(f"find {options} -o out")
+    assert code == 0, (code, errors)
+
+    borders = read_listing(listing)
+    for pair in itertools.combinations(borders, 2):
         a, b = map(columns, pair)
         assert all(a[turn:] + a[:turn] != b for turn in range(len(a))), f"{pair} are copies"
 
-    return " ".join(Path(name).stem.split("-", 1)[1] for name in names), ended.stderr
+    return " ".join(border.name.split("-", 1)[1] for border in borders), errors
 
 
 # The files of the first search don't count against the second.

@@ -3,22 +3,22 @@
 import zlib
 from pathlib import Path
 
-from whole import check_search, run
+from helpers import check_search, run
 
 hem = [("pale", 5), ("dark", 2)]
-for texture, wanted_darkness, wanted_tone, bands in [
+for texture, darkness, tone, bands in [
     ("dots", 35, "dark", hem),
     ("dots", 70, "pale", []),
     ("tents", 35, "dark", [("dark", 4)]),
 ]:
-    for tone, size, darkness in check_search(f"{texture} --darkness {wanted_darkness}", bands):
-        assert tone == wanted_tone, (texture, tone)
-        assert abs(size - 24) <= 2 and abs(darkness - wanted_darkness) <= 3, (texture, size, darkness)
+    for found in check_search(texture, f"--darkness {darkness}", whole=True, bands=bands):
+        assert found.tone == tone, found
+        assert abs(found.size - 24) <= 2 and abs(found.darkness - darkness) <= 3, found
 
 # The widest strip, and the tallest.
-brief = "dots --size 8 --attempts 4 --runs 10"
-check_search(brief, hem, keep=1, width=65535, height=62)
-check_search(brief, hem, keep=1, width=64, height=65535)
+brief = "--size 8 --attempts 4 --runs 10"
+check_search("dots", brief, whole=True, bands=hem, keep=1, width=65535, height=62)
+check_search("dots", brief, whole=True, bands=hem, keep=1, width=64, height=65535)
 
 # Without --whole or --bands, a search saves the files that it did before there were edges.
 run("find dots -o unfinished")

@@ -5,15 +5,16 @@ import signal
 import subprocess
 from pathlib import Path
 
+from helpers import attempt
+
 SEARCH = "find stripes --size 6 --width 120 --height 24 --attempts 4 --runs 50 --keep 3"
 
 
 def search(folder, stdout):
     """Returns the exit code, what was printed as an error, and the files that were saved."""
-    command = [os.environ["PROGRAM"], *SEARCH.split(), "-o", folder]
-    ended = subprocess.run(command, stdout=stdout, stderr=subprocess.PIPE, text=True)
+    code, _, errors = attempt(f"{SEARCH} -o {folder}", stdout)
     files = {path.name: path.read_bytes() for path in Path(folder).iterdir()}
-    return ended.returncode, ended.stderr, files
+    return code, errors, files
 
 
 code, errors, all_files = search("usual", subprocess.DEVNULL)

@@ -1,8 +1,9 @@
 #!/usr/bin/env python3
 """A search goes on past a name that can't be read as a file, and leaves what's there alone."""
 import os
-import subprocess
 from pathlib import Path
+
+from helpers import run
 
 SEARCH = "find stripes --straight --size 6 --width 120 --height 32"
 NOTE = "5 dark stripes, 6 px across, sloping 45 degrees, 35% dark"
@@ -11,8 +12,7 @@ SAVED = ["stripes-4f85850a", "stripes-0298045e-2", "stripes-fcd17ee3-2"]
 
 
 def search(folder):
-    command = [os.environ["PROGRAM"], *SEARCH.split(), "-o", folder]
-    return subprocess.run(command, check=True, stdout=subprocess.PIPE, text=True).stdout
+    return run(f"{SEARCH} -o {folder}").decode()
 
 
 def make_folder(path):
