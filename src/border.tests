@@ -1,8 +1,7 @@
 import random
 import ./guesses
 import ./request { Request }
-import ./ring
-import ./samples { cuff, draw, waves }
+import ./samples { cuff, draw, two_toned, waves }
 import ./shapes { Texture }
 
 // This only compiles for a type that has a fixed size, with no list or text anywhere inside it.
@@ -15,31 +14,6 @@ test "a border is the same few bytes however large its strip is, so a search can
 
 test "a search can keep a run that ends between two rows of dots" {
   expect grow(cuff)?.measured.label() == :dots
-}
-
-// Once its cut dark marks have gone, its most tent-like marks are pale.
-const two_toned = Plan {
-  width: 40,
-  height: 24,
-  seed: 4025508821,
-  warm_up: 300,
-  threshold: 63,
-  inverted: true,
-  first_patch: :anywhere,
-  cells: ring.Settings {
-    urge: -442,
-    excitation: 624,
-    excitation_reach: 1,
-    lean: 0,
-    inhibition: 17,
-    inhibition_reach: 4,
-    drag: 32,
-    drag_reach: 2,
-    tiring: 1400,
-    recovery: 4116,
-    stamina: 339,
-    collapse_reach: 2,
-  },
 }
 
 test "a field that's listed in the tone that wasn't dropped is discarded" {

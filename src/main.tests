@@ -14,16 +14,21 @@ import ./recipe { Edges }
 import ./request { Request }
 import ./search
 import ./strip { Strip }
-import ./ring
 import ./samples {
-  bars, close_dots, cuff, dark, dying, even_dots, ink_on_paper, pale, pale_dots, small_tents,
-  spaced_dots, waves,
+  bars, bitten_dots, close_dots, cuff, dark, dying, even_dots, faltering, flashing, ink_on_paper,
+  pale, pale_dots, small_tents, spaced_dots, waves,
 }
 
-fn waves_recipe() -> Text { Recipe { palette: ink_on_paper, plan: waves }.encode() }
+fn recipe_text(plan: Plan, edges: Edges? = none, palette: Palette = ink_on_paper) -> Text {
+  Recipe { palette, plan, edges }.encode()
+}
+
+fn write_recipe(name: Str, plan: Plan, edges: Edges? = none) {
+  write_file(name, recipe_text(plan, edges))
+}
 
 fn with_tool(scene: fn()) {
-  scenarios.run(main, autostart: false, files: [("waves.json", waves_recipe())], scene)
+  scenarios.run(main, autostart: false, files: [("waves.json", recipe_text(waves))], scene)
 }
 
 fn refusal(exit_code: u8, message: Str) -> CommandResult {
@@ -31,7 +36,7 @@ fn refusal(exit_code: u8, message: Str) -> CommandResult {
 }
 
 fn grow_edited(original: Str, replacement: Str) -> CommandResult {
-  write_file("edited.json", waves_recipe().replace(original, replacement))
+  write_file("edited.json", recipe_text(waves).replace(original, replacement))
   run_command("grow edited.json -o edited.ppm")
 }
 
@@ -53,7 +58,7 @@ test "grow discards a run that goes blank or solid" with scenarios {
 
 test "grow makes a border that ends between two rows of dots" with scenarios {
   with_tool(() => {
-    write_file("cuff.json", Recipe { palette: ink_on_paper, plan: cuff }.encode())
+    write_recipe("cuff.json", cuff)
     expect run_command("grow cuff.json -o cuff.ppm") == CommandResult {}
 
     bottom = strip.Strip { width: 200, rows: Plan { ..cuff, height: 160 }.grow().rows[..100] }
@@ -64,7 +69,7 @@ test "grow makes a border that ends between two rows of dots" with scenarios {
 // The bytes of these two colors read as # and a period.
 fn grow_as_text(plan: Plan, edges_json: Str? = none, options: Str = "") -> CommandResult {
   palette = Palette { pigment: colors.rgb('#', '#', '#'), ground: colors.rgb('.', '.', '.') }
-  var contents = Recipe { palette, plan }.encode()
+  var contents = recipe_text(plan, palette: palette)
   if edges_json is some(edges) {
     contents = contents.replace(`"plan":`, `"edges": ` + edges + `, "plan":`)
   }
@@ -119,33 +124,6 @@ fn model_refusal(plan: Plan) -> Text? {
   }
 
   none
-}
-
-// From its 32nd row on, the whole ring is pale and dark by turns.
-const flashing = Plan {
-  ..spaced_dots,
-  warm_up: 0,
-  cells: ring.Settings {
-    ..spaced_dots.cells,
-    excitation_reach: 1,
-    inhibition: 60,
-    drag: 500,
-    drag_reach: 4,
-    stamina: 0,
-  },
-}
-
-// It has stretches of up to ten plain rows, some with rows of both tones, and then comes back.
-const faltering = Plan {
-  ..flashing,
-  cells: ring.Settings {
-    ..flashing.cells,
-    excitation_reach: 4,
-    inhibition: 40,
-    drag: 1200,
-    drag_reach: 0,
-    stamina: 100,
-  },
 }
 
 test "at any height, a run is refused just if it goes blank or solid" with scenarios {
@@ -203,36 +181,10 @@ test "dark bands don't rescue a field that dropping has left blank" with scenari
   })
 }
 
-// An older search saved this as dots-19d1c468. One of its cut marks is 104 rows tall.
-const bitten_dots = Plan {
-  width: 600,
-  height: 160,
-  seed: 1115010948,
-  warm_up: 179,
-  threshold: 52,
-  inverted: false,
-  first_patch: :anywhere,
-  cells: ring.Settings {
-    urge: 1123,
-    excitation: 96,
-    excitation_reach: 9,
-    lean: -2,
-    inhibition: 203,
-    inhibition_reach: 56,
-    drag: 2051,
-    drag_reach: 23,
-    tiring: 48,
-    recovery: 244,
-    stamina: 813,
-    collapse_reach: 0,
-  },
-}
-
 test "grow drops a mark that's too tall for a search" with scenarios {
   expect border.grow(bitten_dots, :dark) is none
-  bitten = Recipe { palette: ink_on_paper, plan: bitten_dots, edges: Edges { drop: :dark } }
   with_tool(() => {
-    write_file("bitten.json", bitten.encode())
+    write_recipe("bitten.json", bitten_dots, Edges { drop: :dark })
     expect run_command("grow bitten.json -o bitten.ppm") == CommandResult {}
     expect read_file_bytes("bitten.ppm")
       == ppm.encode(dropping.without_cut_marks(bitten_dots.grow(), :dark), ink_on_paper)
@@ -307,7 +259,7 @@ test "grow keeps its recipe, and reports a picture that it can't write" with sce
   with_tool(() => {
     expect run_command("grow waves.json -o ./waves.json")
       == refusal(2, "--out would overwrite the recipe")
-    expect read_file("waves.json") == waves_recipe()
+    expect read_file("waves.json") == recipe_text(waves)
     expect run_command("grow waves.json -o missing/out.ppm").exit_code == 3
   })
 }
@@ -316,10 +268,9 @@ const json_refusal = "--out leads to a name that ends in .json, which is kept fo
 
 test "grow doesn't write over another recipe, or make a picture with such a name" with scenarios {
   with_tool(() => {
-    edges = Edges { drop: :dark }
-    write_file("a.json", Recipe { palette: ink_on_paper, plan: small_tents, edges }.encode())
+    write_recipe("a.json", small_tents, Edges { drop: :dark })
     expect run_command("grow a.json -o waves.json") == refusal(2, json_refusal)
-    expect read_file("waves.json") == waves_recipe()
+    expect read_file("waves.json") == recipe_text(waves)
     expect run_command("grow a.json --length 60 -o NEW.JSON") == refusal(2, json_refusal)
     expect read_file_bytes("NEW.JSON") is none
     expect run_command("grow a.json -o a.json.ppm") == CommandResult {}
@@ -354,7 +305,7 @@ test "a name that ends in .json is refused as such, even if it can't be written"
     file_details.make_symlink("loop.json", "loop.json")
     io.make_folders("folder.json")
     expect run_command("grow waves.json -o {out}") == refusal(2, json_refusal)
-    expect read_file("waves.json") == waves_recipe()
+    expect read_file("waves.json") == recipe_text(waves)
   })
 }
 
@@ -372,25 +323,25 @@ test "a link to the recipe that's being read is refused as that recipe" with sce
   with_tool(() => {
     file_details.make_symlink("waves.json", "./{out}")
     expect run_command("grow waves.json -o {out}") == refusal(2, "--out would overwrite the recipe")
-    expect read_file("waves.json") == waves_recipe()
+    expect read_file("waves.json") == recipe_text(waves)
   })
 }
 
 test "the recipe that's being read is kept under any name" with scenarios {
   with_tool(() => {
-    write_file("waves.txt", waves_recipe())
+    write_recipe("waves.txt", waves)
     expect run_command("grow waves.txt -o ./waves.txt")
       == refusal(2, "--out would overwrite the recipe")
-    expect read_file("waves.txt") == waves_recipe()
+    expect read_file("waves.txt") == recipe_text(waves)
   })
 }
 
 test "a blank run is refused as blank, even if --out ends in .json" with scenarios {
   with_tool(() => {
-    write_file("blank.json", waves_recipe().replace("1140", "-5000"))
+    write_file("blank.json", recipe_text(waves).replace("1140", "-5000"))
     expect run_command("grow blank.json -o waves.json")
       == refusal(1, "this recipe's run goes blank")
-    expect read_file("waves.json") == waves_recipe()
+    expect read_file("waves.json") == recipe_text(waves)
   })
 }
 
@@ -426,7 +377,7 @@ test "a long strip replaces the file at --out, but never its recipe" with scenar
     expect read_file_bytes("trim.ppm") == ppm.encode(tripled, ink_on_paper)
     expect run_command("grow waves.json --length 288 -o waves.json")
       == refusal(2, "--out would overwrite the recipe")
-    expect read_file("waves.json") == waves_recipe()
+    expect read_file("waves.json") == recipe_text(waves)
   })
 }
 

@@ -119,6 +119,33 @@ pub const dying = Plan {
   cells: ring.Settings { ..spaced_dots.cells, inhibition_reach: 2, drag_reach: 5 },
 }
 
+// From its 32nd row on, the whole ring is pale and dark by turns.
+pub const flashing = Plan {
+  ..spaced_dots,
+  warm_up: 0,
+  cells: ring.Settings {
+    ..spaced_dots.cells,
+    excitation_reach: 1,
+    inhibition: 60,
+    drag: 500,
+    drag_reach: 4,
+    stamina: 0,
+  },
+}
+
+// It has stretches of up to ten plain rows, some with rows of both tones, and then comes back.
+pub const faltering = Plan {
+  ..flashing,
+  cells: ring.Settings {
+    ..flashing.cells,
+    excitation_reach: 4,
+    inhibition: 40,
+    drag: 1200,
+    drag_reach: 0,
+    stamina: 100,
+  },
+}
+
 // Upright bars, which all run from the bottom to the top.
 pub const bars = Plan {
   width: 30,
@@ -216,6 +243,56 @@ pub const even_dots = Plan {
     recovery: 2153,
     stamina: 767,
     collapse_reach: 0,
+  },
+}
+
+// An older search saved this as dots-19d1c468. One of its cut marks is 104 rows tall.
+pub const bitten_dots = Plan {
+  width: 600,
+  height: 160,
+  seed: 1115010948,
+  warm_up: 179,
+  threshold: 52,
+  inverted: false,
+  first_patch: :anywhere,
+  cells: ring.Settings {
+    urge: 1123,
+    excitation: 96,
+    excitation_reach: 9,
+    lean: -2,
+    inhibition: 203,
+    inhibition_reach: 56,
+    drag: 2051,
+    drag_reach: 23,
+    tiring: 48,
+    recovery: 244,
+    stamina: 813,
+    collapse_reach: 0,
+  },
+}
+
+// Once its cut dark marks have gone, its most tent-like marks are pale.
+pub const two_toned = Plan {
+  width: 40,
+  height: 24,
+  seed: 4025508821,
+  warm_up: 300,
+  threshold: 63,
+  inverted: true,
+  first_patch: :anywhere,
+  cells: ring.Settings {
+    urge: -442,
+    excitation: 624,
+    excitation_reach: 1,
+    lean: 0,
+    inhibition: 17,
+    inhibition_reach: 4,
+    drag: 32,
+    drag_reach: 2,
+    tiring: 1400,
+    recovery: 4116,
+    stamina: 339,
+    collapse_reach: 2,
   },
 }
 
