@@ -299,6 +299,10 @@ pub const two_toned = Plan {
 pub fn dark(rows: Side) -> Band { Band { tone: :dark, rows } }
 pub fn pale(rows: Side) -> Band { Band { tone: :pale, rows } }
 
+// A recipe's edges, as JSON, for `pale_dots`.
+pub const hem = `{"drop": "pale", "bands": [{"tone": "dark", "rows": 2}, `
+  + `{"tone": "pale", "rows": 1}, {"tone": "dark", "rows": 3}]}`
+
 pub const ink_on_paper = Palette { pigment: colors.rgb(0, 0, 0), ground: colors.rgb(255, 255, 255) }
 
 // Here y counts up from the bottom.
