@@ -25,12 +25,12 @@ pub type Border {
   pub readonly fingerprint: u64,
 }
   claim field.survives(@plan, @drop)
-  claim reading.measure(field.grow(@plan, @drop)) is some(again) and identical(again, @measured)
+  claim reading.measure(field.make(@plan, @drop)) is some(again) and identical(again, @measured)
   claim if @drop is some(tone) { tone.is_dark == @measured.is_dark }
   claim is_unbitten(@plan, @drop, @measured)
-  claim @fingerprint == copies.fingerprint(field.grow(@plan, @drop))
+  claim @fingerprint == copies.fingerprint(field.make(@plan, @drop))
 
-pub fn Border.field(self) -> Strip { field.grow(@plan, @drop) }
+pub fn Border.field(self) -> Strip { field.make(@plan, @drop) }
 
 // Growing could run out of memory, so a proof has to ask that it returns.
 pub spec fn are_copies(found: Border, other: Border) -> Bool {
@@ -58,10 +58,10 @@ pub fn Border.is_copy(self, other: Border) -> Bool {
 // Returns none if the run goes blank or solid, or is nothing like any texture. It also does if the
 // field's main marks aren't in the tone that was dropped, since they could still be cut, or if a
 // dropped mark was tall enough to leave a bite in the hem.
-pub fn grow(plan: Plan, drop: Tone? = none) -> Border? {
+pub fn from_plan(plan: Plan, drop: Tone? = none) -> Border? {
   claim (result is not none)
     == (field.survives(plan, drop)
-      and reading.measure(field.grow(plan, drop)) is some(seen)
+      and reading.measure(field.make(plan, drop)) is some(seen)
       and (drop is none or drop?.is_dark == seen.is_dark)
       and is_unbitten(plan, drop, seen))
   claim if result is some(found) { found.plan == plan and found.drop == drop }

@@ -8,22 +8,22 @@ import ./shapes { Texture }
 fn owns_no_memory<T: Plain>(_value: T) -> Bool { true }
 
 test "a border is the same few bytes however large its strip is, so a search can hold many" {
-  found = grow(waves) else panic("waves should grow stripes")
+  found = from_plan(waves) else panic("waves should grow stripes")
   expect owns_no_memory(found)
 }
 
 test "a search can keep a run that ends between two rows of dots" {
-  expect grow(cuff)?.measured.label() == :dots
+  expect from_plan(cuff)?.measured.label() == :dots
 }
 
 test "a field that's listed in the tone that wasn't dropped is discarded" {
-  expect reading.measure(field.grow_or_discard(two_toned, :dark))?.is_dark == false
-  expect grow(two_toned, :dark) is none
+  expect reading.measure(field.make_or_discard(two_toned, :dark))?.is_dark == false
+  expect from_plan(two_toned, :dark) is none
 }
 
 // Measures the patches of pixels that dropping changes.
 fn tallest_loss(plan: Plan, tone: Tone) -> Int {
-  (grown, remaining) = (plan.grow(), field.grow(plan, tone))
+  (grown, remaining) = (plan.grow(), field.make(plan, tone))
   lost = draw(plan.width, plan.height, (x, y) => grown.rows[y][x] != remaining.rows[y][x])
   marks.find(lost).filter(mark => mark.is_dark).map(mark => mark.height()).max() else 0
 }
@@ -36,13 +36,13 @@ test "a run is kept just if no mark that it loses is over twice its listed size 
   for _ in 0..1000 {
     plan = guesses.fresh(wanted, edit rng)
     tone = guesses.likely_tone(plan, texture)
-    picture = field.grow_or_discard(plan, tone) catch _ { continue }
+    picture = field.make_or_discard(plan, tone) catch _ { continue }
     measured = reading.measure(picture) else continue
     if measured.is_dark != tone.is_dark { continue }
 
     size = measured.size.to_fixed(0).to_int() else panic("expected a whole number")
     excess = tallest_loss(plan, tone) - 2 * size
-    expect (grow(plan, tone) is not none) == (excess <= 0)
+    expect (from_plan(plan, tone) is not none) == (excess <= 0)
     rows_over.add(excess)
   }
 

@@ -41,7 +41,7 @@ test "dark bands don't rescue a field that dropping has left blank" with scenari
 }
 
 test "grow drops a mark that's too tall for a search" with scenarios {
-  expect border.grow(bitten_dots, :dark) is none
+  expect border.from_plan(bitten_dots, :dark) is none
   with_tool(() => {
     write_recipe("bitten.json", bitten_dots, Edges { drop: :dark })
     expect run_command("grow bitten.json -o bitten.ppm") == CommandResult {}

@@ -3,7 +3,7 @@ import ./dropping { without_cut_marks }
 import ./growth { Plan }
 import ./strip { Strip, Tone }
 
-pub fn grow(plan: Plan, drop: Tone?) -> Strip {
+pub fn make(plan: Plan, drop: Tone?) -> Strip {
   claim never panics
   claim terminates
   claim result.width == plan.width and result.rows.size == plan.height
@@ -13,15 +13,15 @@ pub fn grow(plan: Plan, drop: Tone?) -> Strip {
 
 // The run hasn't gone blank or solid as it grew, and dropping hasn't left it so.
 pub spec fn survives(plan: Plan, drop: Tone?) -> Bool {
-  plan.survives() and grow(plan, drop).is_patterned()
+  plan.survives() and make(plan, drop).is_patterned()
 }
 
 // Fails with a `Dud` if the run goes blank or solid.
-pub fn grow_or_discard(plan: Plan, drop: Tone?) -> Strip {
+pub fn make_or_discard(plan: Plan, drop: Tone?) -> Strip {
   claim never panics
   claim terminates
   claim succeeds == survives(plan, drop)
-  claim if succeeds { result == grow(plan, drop) }
+  claim if succeeds { result == make(plan, drop) }
 
   drop_or_discard(plan.grow_or_discard(), drop)
 }

@@ -25,7 +25,7 @@ test "at any height, a run has to pass as it grew, and then as a field" {
     plan = Plan { ..base, height, inverted }
     var word: Text? = none
     finished = Recipe { palette: ink_on_paper, plan, edges: Edges { drop: tone } }
-    _ = finished.grow_or_discard() catch dud { word = dud.name }
+    _ = finished.draw_or_discard() catch dud { word = dud.name }
     field_rows = dropping.without_cut_marks(plan.grow(), tone).rows
     expect word == (model_refusal(plan) else model_field_refusal(field_rows))
   }

@@ -15,7 +15,7 @@ pub fn run(options: Find) {
   claim never uses files except [files.read, io.make_folders, io.save_new, io.sync, io.sync_parent]
 
   claim before saving.save(saved, _, _, _) {
-    reading.measure(field.grow(saved.plan, saved.drop))?.label() == options.texture
+    reading.measure(field.make(saved.plan, saved.drop))?.label() == options.texture
   }
 
   claim before saving.save(saved, palette, bands, _) {
@@ -28,7 +28,7 @@ pub fn run(options: Find) {
 
   // With --whole, the field's top and bottom rows have no pixel in the listed tone.
   claim before saving.save(saved, _, _, _) {
-    if field.grow(saved.plan, saved.drop) returns grown {
+    if field.make(saved.plan, saved.drop) returns grown {
       if options.whole {
         not grown.rows[0].has(saved.measured.is_dark)
           and not grown.rows[grown.rows.size - 1].has(saved.measured.is_dark)

@@ -17,8 +17,8 @@ pub fn run(file: cli.File, options: Grow) {
   claim before ppm.encode(grown, palette) {
     any recipe.decode(_) returned read_back {
       palette == read_back.palette and read_back.survives() and match options.length {
-        some(length) => grown.width == length and trim.repeats(grown, read_back.grow())
-        none => grown == read_back.grow()
+        some(length) => grown.width == length and trim.repeats(grown, read_back.draw())
+        none => grown == read_back.draw()
       }
     }
   }
@@ -32,7 +32,7 @@ pub fn run(file: cli.File, options: Grow) {
     fail Failure { problem: :bad_input, message: "can't read the recipe: {e}" }
   }
 
-  var picture = saved.grow_or_discard() catch dud {
+  var picture = saved.draw_or_discard() catch dud {
     fail Failure { problem: :no_border, message: "this recipe's run goes {dud.name}" }
   }
 

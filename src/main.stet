@@ -25,7 +25,7 @@ spec fn ends_in_json(name: [u8]) -> Bool {
 
 // No command makes a picture of a run that went blank or solid.
 claim before ppm.encode(picture, _) {
-  any source: Recipe { trim.repeats(picture, source.grow()) and source.survives() }
+  any source: Recipe { trim.repeats(picture, source.draw()) and source.survives() }
 }
 
 fn run(command: Command) {

@@ -28,19 +28,19 @@ pub fn Recipe.bands(self) -> [Band] {
   if @edges is some(edges) { edges.bands } else { [] }
 }
 
-pub fn Recipe.grow(self) -> Strip { bands.around(field.grow(@plan, @edges?.drop), @bands()) }
+pub fn Recipe.draw(self) -> Strip { bands.around(field.make(@plan, @edges?.drop), @bands()) }
 
 // Bands neither spoil a run nor rescue one.
 pub spec fn Recipe.survives(self) -> Bool { field.survives(@plan, @edges?.drop) }
 
 // Fails with a `Dud` if the run goes blank or solid.
-pub fn Recipe.grow_or_discard(self) -> Strip {
+pub fn Recipe.draw_or_discard(self) -> Strip {
   claim never panics
   claim terminates
   claim succeeds == @survives()
-  claim if succeeds { result == @grow() }
+  claim if succeeds { result == @draw() }
 
-  bands.around(field.grow_or_discard(@plan, @edges?.drop), @bands())
+  bands.around(field.make_or_discard(@plan, @edges?.drop), @bands())
 }
 
 // `growth.strip_has_no_seam` shows that cutting the first ring elsewhere only turns the grown rows.
@@ -54,13 +54,13 @@ pub proof fn finishing_makes_no_seam(saved: Recipe, turned: Strip, turn: Int) {
     turned
   }
 
-  claim strip.is_turned(saved.grow(), bands.around(turned_field, saved.bands()), turn)
+  claim strip.is_turned(saved.draw(), bands.around(turned_field, saved.bands()), turn)
 
   if saved.edges?.drop is some(tone) {
     dropping.makes_no_seam(saved.plan.grow(), turned, turn, tone)
   }
 
-  bands.make_no_seam(field.grow(saved.plan, saved.edges?.drop), turned_field, turn, saved.bands())
+  bands.make_no_seam(field.make(saved.plan, saved.edges?.drop), turned_field, turn, saved.bands())
 }
 
 pub fn Recipe.encode(self) -> Text { json.pretty(json.encode(self)) + "\n" }

@@ -15,7 +15,7 @@ pub fn save(found: Border, palette: Palette, bands: [Band], folder: Path) -> Tex
   claim before save_picture(path, written) {
     any save_recipe(kept, _, _, kept_in) returned kept_as {
       identical(path, picture_path(kept_in, kept_as))
-        and written == ppm.encode(kept.grow(), kept.palette)
+        and written == ppm.encode(kept.draw(), kept.palette)
     }
   }
 
@@ -23,14 +23,14 @@ pub fn save(found: Border, palette: Palette, bands: [Band], folder: Path) -> Tex
   claim if succeeds {
     any save_picture(path, written) returned _ {
       identical(path, picture_path(folder, result))
-        and written == ppm.encode(around(field.grow(found.plan, found.drop), bands), palette)
+        and written == ppm.encode(around(field.make(found.plan, found.drop), bands), palette)
     }
   }
 
   is_finished = found.drop is not none or not bands.is_empty()
   edges: Edges? = if is_finished { Edges { drop: found.drop, bands } } else { none }
   saved = Recipe { note: found.measured.describe(), palette, plan: found.plan, edges }
-  picture = ppm.encode(saved.grow(), palette)
+  picture = ppm.encode(saved.draw(), palette)
   name = save_recipe(saved, picture, found.measured.likeness, folder)
   save_picture(picture_path(folder, name), picture)
   name

@@ -6,7 +6,7 @@ import ./samples { ink_on_paper, waves }
 with Fs, Disk, FileInfo, FileControl = FakeDisk.new()
 
 fn save_waves(folder: Path) -> Text {
-  found = border.grow(waves) else panic("waves should grow stripes")
+  found = border.from_plan(waves) else panic("waves should grow stripes")
   save(found, ink_on_paper, [], folder)
 }
 
@@ -97,7 +97,7 @@ fn count_saved(extension: Str) -> Int {
 
 fn has_right_recipe(picture_name: Str) -> Bool {
   saved = recipe.decode(io.read("./{picture_name.trim_suffix(".ppm")}.json"))
-  io.read("./{picture_name}") == ppm.encode(saved.grow(), saved.palette)
+  io.read("./{picture_name}") == ppm.encode(saved.draw(), saved.palette)
 }
 
 test "a power cut or a failed write never leaves a picture without its recipe" {

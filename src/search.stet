@@ -32,15 +32,15 @@ spec fn is_no_worse(best: Border?, run: Border?, wanted: Request) -> Bool {
 }
 
 fn attempt(wanted: Request, effort: Effort, number: Int) -> Border? {
-  claim border.grow.calls.size == effort.runs
-  claim every border.grow(_, _) returned tried { is_no_worse(result, tried, wanted) }
+  claim border.from_plan.calls.size == effort.runs
+  claim every border.from_plan(_, _) returned tried { is_no_worse(result, tried, wanted) }
   claim if result is some(found) { guesses.suits(found.plan, wanted) }
   claim if result is some(found) { (found.drop is not none) == wanted.whole }
 
   var rng = random.stream(effort.seed, number), best: Border? = none
   for run in 0..effort.runs {
     // A match is only replaced by one that's as close, so the leader beats every run so far.
-    invariant every border.grow(_, _) returned tried { is_no_worse(best, tried, wanted) }
+    invariant every border.from_plan(_, _) returned tried { is_no_worse(best, tried, wanted) }
 
     plan = match best {
       some(leader) if run >= scouting_runs => guesses.varied(leader.plan, edit rng)
@@ -48,7 +48,7 @@ fn attempt(wanted: Request, effort: Effort, number: Int) -> Border? {
     }
 
     drop: Tone? = if wanted.whole { guesses.likely_tone(plan, wanted.texture) } else { none }
-    found = border.grow(plan, drop) else continue
+    found = border.from_plan(plan, drop) else continue
     if found.measured.likeness != wanted.texture { continue }
     if best is some(leader) and rank(leader, wanted) < rank(found, wanted) { continue }
     best = found

@@ -63,12 +63,12 @@ test "a search for whole marks drops their own tone, and ranks by what's left" {
   borders = find(wanted, quick, 3)
   expect borders.size == 3
   for found in borders {
-    rows = field.grow(found.plan, found.drop).rows
+    rows = field.make(found.plan, found.drop).rows
     expect found.drop == tone and found.measured.is_dark == tone.is_dark
     expect not (rows[0] + rows[35]).has(tone.is_dark)
   }
 
-  readings = borders.filter_map(found => reading.measure(field.grow(found.plan, found.drop)))
+  readings = borders.filter_map(found => reading.measure(field.make(found.plan, found.drop)))
   expect readings == borders.map(found => found.measured)
   expect readings.map(measured => wanted.distance(measured)).is_sorted()
   expect (readings[0].darkness - F64(darkness)).abs() <= 4.0
