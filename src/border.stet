@@ -1,21 +1,10 @@
 // A run that survived: its plan, and what the field that grows from it measures.
 import ./copies
-import ./field
+import ./field { Dropped, Survivor }
 import ./growth { Plan }
 import ./marks
 import ./reading { Reading }
 import ./strip { Strip, Tone }
-
-// No mark that's dropped from this plan's rows is taller than twice the listed size.
-pub spec fn is_unbitten(plan: Plan, drop: Tone?, measured: Reading) -> Bool {
-  tone = drop else return true
-  every mark in marks.find(plan.grow()) {
-    if mark.is_dark == tone.is_dark
-        and (mark.bottom == 0 or mark.bottom + mark.spans.size == plan.height) {
-      mark.spans.size <= 2 * measured.listed_size()
-    }
-  }
-}
 
 // The field is grown again and not kept, since a search holds a border for every attempt.
 pub type Border {
@@ -29,6 +18,40 @@ pub type Border {
   claim if @drop is some(tone) { tone.is_dark == @measured.is_dark }
   claim is_unbitten(@plan, @drop, @measured)
   claim @fingerprint == copies.fingerprint(field.make(@plan, @drop))
+
+// Makes a plan's field, measures it and judges its hem. Returns none if the run goes blank or
+// solid, is nothing like any texture, or is left with a bad hem by dropping.
+pub fn from_plan(plan: Plan, drop: Tone? = none) -> Border? {
+  claim (result is not none)
+    == (field.survives(plan, drop)
+      and reading.measure(field.make(plan, drop)) is some(seen)
+      and (drop is none or drop?.is_dark == seen.is_dark)
+      and is_unbitten(plan, drop, seen))
+  claim if result is some(found) { found.plan == plan and found.drop == drop }
+
+  Survivor { picture, dropped } = field.make_or_discard(plan, drop) catch _ { return none }
+  measured = try reading.measure(picture)
+  if dropped is some(dropping) and not leaves_good_hem(dropping, measured) { return none }
+  Border { plan, drop, measured, fingerprint: copies.fingerprint(picture) }
+}
+
+// The field's main marks have to be in the tone that was dropped, or they could still be cut. And
+// no dropped mark can be tall enough to leave a bite.
+fn leaves_good_hem(dropped: Dropped, measured: Reading) -> Bool {
+  dropped.tone.is_dark == measured.is_dark
+    and marks.tallest_cut(dropped.from, dropped.tone) <= 2 * measured.listed_size()
+}
+
+// No mark that's dropped from this plan's rows is taller than twice the listed size.
+pub spec fn is_unbitten(plan: Plan, drop: Tone?, measured: Reading) -> Bool {
+  tone = drop else return true
+  every mark in marks.find(plan.grow()) {
+    if mark.is_dark == tone.is_dark
+        and (mark.bottom == 0 or mark.bottom + mark.spans.size == plan.height) {
+      mark.spans.size <= 2 * measured.listed_size()
+    }
+  }
+}
 
 pub fn Border.field(self) -> Strip { field.make(@plan, @drop) }
 
@@ -53,24 +76,4 @@ pub fn Border.is_copy(self, other: Border) -> Bool {
 
   proof copies_share_a_fingerprint(self, other)
   @fingerprint == other.fingerprint and copies.is_copy(@field(), other.field())
-}
-
-// Returns none if the run goes blank or solid, or is nothing like any texture. It also does if the
-// field's main marks aren't in the tone that was dropped, since they could still be cut, or if a
-// dropped mark was tall enough to leave a bite in the hem.
-pub fn from_plan(plan: Plan, drop: Tone? = none) -> Border? {
-  claim (result is not none)
-    == (field.survives(plan, drop)
-      and reading.measure(field.make(plan, drop)) is some(seen)
-      and (drop is none or drop?.is_dark == seen.is_dark)
-      and is_unbitten(plan, drop, seen))
-  claim if result is some(found) { found.plan == plan and found.drop == drop }
-
-  grown = plan.grow_or_discard() catch _ { return none }
-  tallest_dropped = if drop is some(tone) { marks.tallest_cut(grown, tone) } else { 0 }
-  picture = field.drop_or_discard(grown, drop) catch _ { return none }
-  measured = try reading.measure(picture)
-  if drop is some(tone) and tone.is_dark != measured.is_dark { return none }
-  if tallest_dropped > 2 * measured.listed_size() { return none }
-  Border { plan, drop, measured, fingerprint: copies.fingerprint(picture) }
 }

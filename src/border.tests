@@ -17,7 +17,7 @@ test "a search can keep a run that ends between two rows of dots" {
 }
 
 test "a field that's listed in the tone that wasn't dropped is discarded" {
-  expect reading.measure(field.make_or_discard(two_toned, :dark))?.is_dark == false
+  expect reading.measure(field.make_or_discard(two_toned, :dark).picture)?.is_dark == false
   expect from_plan(two_toned, :dark) is none
 }
 
@@ -36,8 +36,8 @@ test "a run is kept just if no mark that it loses is over twice its listed size 
   for _ in 0..1000 {
     plan = guesses.fresh(wanted, edit rng)
     tone = guesses.likely_tone(plan, texture)
-    picture = field.make_or_discard(plan, tone) catch _ { continue }
-    measured = reading.measure(picture) else continue
+    made = field.make_or_discard(plan, tone) catch _ { continue }
+    measured = reading.measure(made.picture) else continue
     if measured.is_dark != tone.is_dark { continue }
 
     size = measured.size.to_fixed(0).to_int() else panic("expected a whole number")

@@ -16,20 +16,26 @@ pub spec fn survives(plan: Plan, drop: Tone?) -> Bool {
   plan.survives() and make(plan, drop).is_patterned()
 }
 
+// A field that survived, and how it was made if it isn't just the rows that grew.
+pub data Survivor { picture: Strip, dropped: Dropped? }
+
+// The cut marks of this tone were dropped from these rows.
+pub data Dropped { tone: Tone, from: Strip }
+
 // Fails with a `Dud` if the run goes blank or solid.
-pub fn make_or_discard(plan: Plan, drop: Tone?) -> Strip {
+pub fn make_or_discard(plan: Plan, drop: Tone?) -> Survivor {
   claim never panics
   claim terminates
   claim succeeds == survives(plan, drop)
-  claim if succeeds { result == make(plan, drop) }
+  claim if succeeds {
+    result.picture == make(plan, drop) and result.dropped?.tone == drop
+  }
 
-  drop_or_discard(plan.grow_or_discard(), drop)
-}
+  claim if succeeds and result.dropped is some(dropped) { dropped.from == plan.grow() }
 
-// Fails with a `Dud` if dropping leaves the grown rows blank or solid.
-pub fn drop_or_discard(take grown: Strip, drop: Tone?) -> Strip {
-  tone = drop else return grown
-  remaining = without_cut_marks(grown, tone)
-  if remaining.dud() is some(dud) { fail dud }
-  remaining
+  grown = plan.grow_or_discard()
+  tone = drop else return Survivor { picture: grown, dropped: none }
+  picture = without_cut_marks(grown, tone)
+  if picture.dud() is some(dud) { fail dud }
+  Survivor { picture, dropped: Dropped { tone, from: grown } }
 }

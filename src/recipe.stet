@@ -40,7 +40,7 @@ pub fn Recipe.draw_or_discard(self) -> Strip {
   claim succeeds == @survives()
   claim if succeeds { result == @draw() }
 
-  bands.around(field.make_or_discard(@plan, @edges?.drop), @bands())
+  bands.around(field.make_or_discard(@plan, @edges?.drop).picture, @bands())
 }
 
 // `growth.strip_has_no_seam` shows that cutting the first ring elsewhere only turns the grown rows.
