@@ -89,14 +89,20 @@ fn enlarged(cells: Settings, percent: Int) -> Settings {
 // this many rows, they can spread from one place all the way round a ring of the default width.
 const spreading_rows = 300
 
-// Larger marks take longer to settle. Large tents can do without `spreading_rows`, since a gap
-// seldom stands out among them, and it would slow a default search by over a third. Small dots
-// can begin as tall marks, which a search for whole marks can't drop, so it gives them as long.
-fn warm_up(wanted: Request, edit rng: Rng) -> u16 {
-  if (wanted.texture == :tents or wanted.whole) and wanted.size < base_size {
-    return spreading_rows
-  }
+// Small dots can begin as tall marks, and a search for whole marks discards a run that has to drop
+// one of those. In this many rows, they can settle into dots.
+const settling_rows = 300
 
+// Marks under this size can need one of those long warm-ups. A gap seldom stands out among larger
+// tents, and `spreading_rows` would slow a default search for them by over a third.
+const small_mark_limit = 24
+
+fn warm_up(wanted: Request, edit rng: Rng) -> u16 {
+  is_small = wanted.size < small_mark_limit
+  if is_small and wanted.texture == :tents { return spreading_rows }
+  if is_small and wanted.whole { return settling_rows }
+
+  // Otherwise, larger marks take longer to settle.
   u16(rng.between(3 * wanted.size, 8 * wanted.size))
 }
 
