@@ -15,7 +15,7 @@ pub type Border {
 }
   claim field.survives(@plan, @drop)
   claim reading.measure(field.make(@plan, @drop)) is some(again) and identical(again, @measured)
-  claim if @drop is some(tone) { tone.is_dark == @measured.is_dark }
+  claim @drop is none or @drop == @measured.tone
   claim is_unbitten(@plan, @drop, @measured)
   claim @fingerprint == copies.fingerprint(field.make(@plan, @drop))
 
@@ -25,7 +25,7 @@ pub fn from_plan(plan: Plan, drop: Tone? = none) -> Border? {
   claim (result is not none)
     == (field.survives(plan, drop)
       and reading.measure(field.make(plan, drop)) is some(seen)
-      and (drop is none or drop?.is_dark == seen.is_dark)
+      and (drop is none or drop == seen.tone)
       and is_unbitten(plan, drop, seen))
   claim if result is some(found) { found.plan == plan and found.drop == drop }
 
@@ -38,7 +38,7 @@ pub fn from_plan(plan: Plan, drop: Tone? = none) -> Border? {
 // The field's main marks have to be in the tone that was dropped, or they could still be cut. And
 // no dropped mark can be tall enough to leave a bite.
 fn leaves_good_hem(dropped: Dropped, measured: Reading) -> Bool {
-  dropped.tone.is_dark == measured.is_dark
+  dropped.tone == measured.tone
     and marks.tallest_cut(dropped.from, dropped.tone) <= 2 * measured.listed_size()
 }
 
@@ -46,8 +46,7 @@ fn leaves_good_hem(dropped: Dropped, measured: Reading) -> Bool {
 pub spec fn is_unbitten(plan: Plan, drop: Tone?, measured: Reading) -> Bool {
   tone = drop else return true
   every mark in marks.find(plan.grow()) {
-    if mark.is_dark == tone.is_dark
-        and (mark.bottom == 0 or mark.bottom + mark.spans.size == plan.height) {
+    if mark.tone == tone and (mark.bottom == 0 or mark.bottom + mark.spans.size == plan.height) {
       mark.spans.size <= 2 * measured.listed_size()
     }
   }

@@ -17,7 +17,7 @@ test "a search can keep a run that ends between two rows of dots" {
 }
 
 test "a field that's listed in the tone that wasn't dropped is discarded" {
-  expect reading.measure(field.make_or_discard(two_toned, :dark).picture)?.is_dark == false
+  expect reading.measure(field.make_or_discard(two_toned, :dark).picture)?.tone == :pale
   expect from_plan(two_toned, :dark) is none
 }
 
@@ -25,7 +25,7 @@ test "a field that's listed in the tone that wasn't dropped is discarded" {
 fn tallest_loss(plan: Plan, tone: Tone) -> Int {
   (grown, remaining) = (plan.grow(), field.make(plan, tone))
   lost = draw(plan.width, plan.height, (x, y) => grown.rows[y][x] != remaining.rows[y][x])
-  marks.find(lost).filter(mark => mark.is_dark).map(mark => mark.height()).max() else 0
+  marks.find(lost).filter(mark => mark.tone == :dark).map(mark => mark.height()).max() else 0
 }
 
 test "a run is kept just if no mark that it loses is over twice its listed size in height" {
@@ -38,7 +38,7 @@ test "a run is kept just if no mark that it loses is over twice its listed size 
     tone = guesses.likely_tone(plan, texture)
     made = field.make_or_discard(plan, tone) catch _ { continue }
     measured = reading.measure(made.picture) else continue
-    if measured.is_dark != tone.is_dark { continue }
+    if measured.tone != tone { continue }
 
     size = measured.size.to_fixed(0).to_int() else panic("expected a whole number")
     excess = tallest_loss(plan, tone) - 2 * size

@@ -60,7 +60,7 @@ test "matches a plain model" (seed: u32, tone: Tone) {
 
 test "the marks that stay are just those that measuring takes for whole" (seed: u32, tone: Tone) {
   picture = noise(seed)
-  in_tone = marks.find(picture).filter(mark => mark.is_dark == tone.is_dark)
-  expect marks.find(without_cut_marks(picture, tone)).filter(mark => mark.is_dark == tone.is_dark)
+  in_tone = marks.find(picture).filter(mark => mark.tone == tone)
+  expect marks.find(without_cut_marks(picture, tone)).filter(mark => mark.tone == tone)
     == in_tone.filter(mark => not mark.is_clipped(picture.height()))
 }

@@ -30,8 +30,8 @@ pub fn run(options: Find) {
   claim before saving.save(saved, _, _, _) {
     if field.make(saved.plan, saved.drop) returns grown {
       if options.whole {
-        not grown.rows[0].has(saved.measured.is_dark)
-          and not grown.rows[grown.rows.size - 1].has(saved.measured.is_dark)
+        not grown.rows[0].has(saved.measured.tone.is_dark)
+          and not grown.rows[grown.rows.size - 1].has(saved.measured.tone.is_dark)
       } else {
         grown == saved.plan.grow()
       }

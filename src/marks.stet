@@ -7,7 +7,7 @@ import ./strip { Strip, Tone }
 pub data Span { left: Int, right: Int, pixels: Int }
 
 // There's a span for each row, from `bottom` up.
-pub data Mark { is_dark: Bool, bottom: Int, spans: List<Span> }
+pub data Mark { tone: Tone, bottom: Int, spans: List<Span> }
 
 pub fn Mark.area(self) -> Int { @spans.sum(span => span.pixels) }
 pub fn Mark.height(self) -> Int { @spans.size }
@@ -27,31 +27,31 @@ fn Mark.add_run(edit self, y: Int, left: Int, right: Int) {
 }
 
 // The tone of each pixel that isn't in a mark yet.
-type Unclaimed { width: strip.Side, tones: List<Bool?> }
+type Unclaimed { width: strip.Side, tones: List<Tone?> }
 
 fn Unclaimed.index(self, x: Int, y: Int) -> Int {
   y * @width + if 0 <= x < @width { x } else { x.floor_mod(@width) }
 }
 
-fn Unclaimed.take_pixel(edit self, x: Int, y: Int, is_dark: Bool) -> Bool {
-  edit tone = @tones[@index(x, y)]
-  if tone != is_dark { return false }
-  tone = none
+fn Unclaimed.take_pixel(edit self, x: Int, y: Int, tone: Tone) -> Bool {
+  edit unclaimed = @tones[@index(x, y)]
+  if unclaimed != tone { return false }
+  unclaimed = none
   true
 }
 
 // Takes the whole mark whose lowest row has the pixel at (x, bottom).
-fn Unclaimed.take_mark(edit self, x: Int, bottom: Int, is_dark: Bool) -> Mark {
+fn Unclaimed.take_mark(edit self, x: Int, bottom: Int, tone: Tone) -> Mark {
   height = @tones.size / @width
-  var mark = Mark { is_dark, bottom, spans: [] }
+  var mark = Mark { tone, bottom, spans: [] }
   var to_search: List<(Int, Int, Int)> = [(bottom, x, x + 1)]
   while to_search.pop() is some((y, start, end)) {
     for column in start..end {
-      if not @take_pixel(column, y, is_dark) { continue }
+      if not @take_pixel(column, y, tone) { continue }
 
       var left = column, right = column + 1
-      while @take_pixel(left - 1, y, is_dark) { left -= 1 }
-      while @take_pixel(right, y, is_dark) { right += 1 }
+      while @take_pixel(left - 1, y, tone) { left -= 1 }
+      while @take_pixel(right, y, tone) { right += 1 }
       mark.add_run(y, left, right)
       if y > bottom { to_search.push((y - 1, left, right)) }
       if y + 1 < height { to_search.push((y + 1, left, right)) }
@@ -64,14 +64,14 @@ fn Unclaimed.take_mark(edit self, x: Int, bottom: Int, is_dark: Bool) -> Mark {
 pub fn find(picture: Strip) -> List<Mark> {
   var unclaimed = Unclaimed { width: picture.width, tones: [] }
   for row in picture.rows {
-    for pixel in row { unclaimed.tones.push(pixel) }
+    for pixel in row { unclaimed.tones.push(strip.tone_of(pixel)) }
   }
 
   var found = List<Mark>()
   for y in 0..picture.height() {
     for x in 0..picture.width {
-      is_dark = unclaimed.tones[unclaimed.index(x, y)] else continue
-      found.push(unclaimed.take_mark(x, y, is_dark))
+      tone = unclaimed.tones[unclaimed.index(x, y)] else continue
+      found.push(unclaimed.take_mark(x, y, tone))
     }
   }
 
@@ -79,7 +79,7 @@ pub fn find(picture: Strip) -> List<Mark> {
 }
 
 fn Mark.is_cut(self, picture: Strip, tone: Tone) -> Bool {
-  @is_dark == tone.is_dark and @is_clipped(picture.height())
+  @tone == tone and @is_clipped(picture.height())
 }
 
 // The most rows that a cut mark of this tone spans, or 0 if there's none.

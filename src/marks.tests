@@ -1,14 +1,14 @@
 import graph
 import ./samples { sketch }
 
-fn dark_marks(lines: [Str]) -> List<Mark> { find(sketch(lines)).filter(mark => mark.is_dark) }
+fn dark_marks(lines: [Str]) -> List<Mark> { find(sketch(lines)).filter(mark => mark.tone == :dark) }
 
 test "a mark that crosses the join is one mark, and keeps its shape" {
   spans: List<Span> = [
     Span { left: -1, right: 2, pixels: 3 },
     Span { left: 0, right: 1, pixels: 1 },
   ]
-  expect dark_marks(["#....", "##..#", "....."]) == [Mark { is_dark: true, bottom: 1, spans }]
+  expect dark_marks(["#....", "##..#", "....."]) == [Mark { tone: :dark, bottom: 1, spans }]
 }
 
 test "marks that only touch at a corner are apart" { expect dark_marks(["#..", ".#."]).size == 2 }
@@ -45,13 +45,13 @@ test "matches a plain model" (noise: [Bool; 64], width: SmallSide, height: Small
   pixels = noise[..width * height]
   rows = List.filled_by(height, y => copy pixels[y * width..(y + 1) * width])
   found = find(Strip { width, rows })
-  expect found.map(mark => (mark.is_dark, mark.bottom, mark.spans.map(span => span.pixels)))
+  expect found.map(mark => (mark.tone.is_dark, mark.bottom, mark.spans.map(span => span.pixels)))
     == plain_marks(pixels, width)
 }
 
 fn dark_spans(rows: List<List<Bool>>, ends: fn(Span) -> (Int, Int)) -> List<List<(Int, Int)>> {
   find(Strip { width: 7, rows })
-    .filter(mark => mark.is_dark)
+    .filter(mark => mark.tone == :dark)
     .map(mark => mark.spans.map(ends))
     .sorted()
 }

@@ -2,13 +2,13 @@
 // the settings that grew them or of what the designer asked for.
 import ./marks
 import ./shapes { Shape, Texture }
-import ./strip { Strip }
+import ./strip { Strip, Tone }
 
 // Describes the strip's main marks: those of the shape and tone that account for it best. Their
 // fit, size and angle are means by area, so specks hardly count.
 pub data Reading {
   likeness: Texture,
-  is_dark: Bool,
+  tone: Tone,
   count: Int,
   share: F64,  // How much of their tone's area they make up, from 0 to 1.
   fit: F64,
@@ -38,12 +38,11 @@ pub fn Reading.listed_size(self) -> Size {
 pub fn Reading.describe(self) -> Text {
   darkness = "{@darkness.to_fixed(0)}% dark"
   texture = @label() else return "no clear texture, {darkness}"
-  tone = if @is_dark { "dark" } else { "pale" }
   slope = if texture == :dots { "" } else { ", sloping {@angle.to_fixed(0)} degrees" }
-  "{@count} {tone} {texture.name}, {@listed_size()} px across{slope}, {darkness}"
+  "{@count} {@tone.name} {texture.name}, {@listed_size()} px across{slope}, {darkness}"
 }
 
-data Sighting { is_dark: Bool, is_clipped: Bool, area: F64, shape: Shape? }
+data Sighting { tone: Tone, is_clipped: Bool, area: F64, shape: Shape? }
 
 // A small mark that the strip's edge has cut can't be judged, so it doesn't count against a
 // texture.
@@ -65,16 +64,16 @@ fn patchiness(picture: Strip) -> F64 {
   inked.sum(patch => F64((8 * patch - total).abs())) / F64(8 * min(total, picture.area() - total))
 }
 
-fn read_as(likeness: Texture, is_dark: Bool, sightings: [Sighting], picture: Strip) -> Reading? {
+fn read_as(likeness: Texture, tone: Tone, sightings: [Sighting], picture: Strip) -> Reading? {
   claim if result is some(found) {
     found.likeness == likeness
-      and found.is_dark == is_dark
+      and found.tone == tone
       and found.count >= 3
       and found.count
-        == sightings.count(seen => seen.is_dark == is_dark and seen.shape?.texture == likeness)
+        == sightings.count(seen => seen.tone == tone and seen.shape?.texture == likeness)
   }
 
-  in_tone = sightings.filter(seen => seen.is_dark == is_dark)
+  in_tone = sightings.filter(seen => seen.tone == tone)
   var alike = List<(F64, Shape)>()
   for at, seen in in_tone {
     invariant alike.size == in_tone[..at].count(done => done.shape?.texture == likeness)
@@ -88,7 +87,7 @@ fn read_as(likeness: Texture, is_dark: Bool, sightings: [Sighting], picture: Str
   offcuts = in_tone.filter(seen => seen.is_offcut(area / F64(alike.size))).sum(seen => seen.area)
   Reading {
     likeness,
-    is_dark,
+    tone,
     count: alike.size,
     // A strip that's mostly offcuts can't be labeled by the few marks that are left.
     share: area / (in_tone.sum(seen => seen.area) - min(offcuts, area)),
@@ -101,17 +100,16 @@ fn read_as(likeness: Texture, is_dark: Bool, sightings: [Sighting], picture: Str
 }
 
 // Pale stripes aren't listed, since they're just the gaps between dark ones.
-const kinds: [(Texture, Bool); 5] = [
-  (:tents, true),
-  (:tents, false),
-  (:stripes, true),
-  (:dots, true),
-  (:dots, false),
+const kinds: [(Texture, Tone); 5] = [
+  (:tents, :dark),
+  (:tents, :pale),
+  (:stripes, :dark),
+  (:dots, :dark),
+  (:dots, :pale),
 ]
 
 spec fn is_main_mark(mark: marks.Mark, picture: Strip, found: Reading) -> Bool {
-  mark.is_dark == found.is_dark
-    and shapes.recognize(mark, picture.rows.size)?.texture == found.likeness
+  mark.tone == found.tone and shapes.recognize(mark, picture.rows.size)?.texture == found.likeness
 }
 
 // Returns none if the strip isn't even faintly like any texture.
@@ -127,13 +125,13 @@ pub fn measure(picture: Strip) -> Reading? {
   }
 
   sightings = marks.find(picture).map(mark => Sighting {
-    is_dark: mark.is_dark,
+    tone: mark.tone,
     is_clipped: mark.is_clipped(picture.height()),
     area: F64(mark.area()),
     shape: shapes.recognize(mark, picture.height()),
   })
 
   kinds
-    .filter_map(((likeness, is_dark)) => read_as(likeness, is_dark, sightings, picture))
+    .filter_map(((likeness, tone)) => read_as(likeness, tone, sightings, picture))
     .max_by(found => found.share * found.fit)
 }

@@ -2,7 +2,7 @@ const wanted = Request { texture: :dots, size: 20, darkness: 30, width: 600, hei
 
 const perfect = Reading {
   likeness: :dots,
-  is_dark: true,
+  tone: :dark,
   count: 90,
   share: 1.0,
   fit: 1.0,

@@ -64,7 +64,7 @@ test "a search for whole marks drops their own tone, and ranks by what's left" {
   expect borders.size == 3
   for found in borders {
     rows = field.make(found.plan, found.drop).rows
-    expect found.drop == tone and found.measured.is_dark == tone.is_dark
+    expect found.drop == tone and found.measured.tone == tone
     expect not (rows[0] + rows[35]).has(tone.is_dark)
   }
 

@@ -3,7 +3,7 @@ import ./samples { draw }
 // Recognizes one figure, drawn around the origin.
 fn shape_of(covers: fn(Int, Int) -> Bool) -> Shape? {
   picture = draw(200, 61, (x, y) => covers(x - 100, y - 30))
-  [mark] = marks.find(picture).filter(found => found.is_dark) else panic("draw one mark")
+  [mark] = marks.find(picture).filter(found => found.tone == :dark) else panic("draw one mark")
   recognize(mark, picture.height())
 }
 

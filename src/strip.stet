@@ -10,6 +10,10 @@ pub table Tone | is_dark: Bool {
   pale         | false
 }
 
+pub fn tone_of(pixel: Bool) -> Tone {
+  if pixel { :dark } else { :pale }
+}
+
 pub data Strip { width: Side, rows: List<List<Bool>> }
   where 1 <= rows.size <= max_side and rows.all(row => row.size == width)
 
