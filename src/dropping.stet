@@ -37,7 +37,7 @@ spec fn reaches_edge(picture: Strip, tone: Tone, pixel: Pixel, steps: Int) -> Bo
 spec data Steps { count: Int }  // Unlike an Int, this has no limit.
 
 // The pixel is part of a cut mark of this tone.
-spec fn is_cut(picture: Strip, tone: Tone, pixel: Pixel) -> Bool {
+spec fn is_in_cut_mark(picture: Strip, tone: Tone, pixel: Pixel) -> Bool {
   any steps: Steps { reaches_edge(picture, tone, pixel, steps.count) }
 }
 
@@ -61,7 +61,7 @@ pub fn without_cut_marks(picture: Strip, tone: Tone) -> Strip {
   claim every pixel: Pixel {
     if is_inside(picture, pixel) {
       (result.rows[pixel.y][pixel.x] != picture.rows[pixel.y][pixel.x])
-        == is_cut(picture, tone, pixel)
+        == is_in_cut_mark(picture, tone, pixel)
     }
   }
 

@@ -62,5 +62,5 @@ test "the marks that stay are just those that measuring takes for whole" (seed: 
   picture = noise(seed)
   in_tone = marks.find(picture).filter(mark => mark.tone == tone)
   expect marks.find(without_cut_marks(picture, tone)).filter(mark => mark.tone == tone)
-    == in_tone.filter(mark => not mark.is_clipped(picture.height()))
+    == in_tone.filter(mark => not mark.is_cut(picture.height()))
 }

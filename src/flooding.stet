@@ -29,13 +29,13 @@ spec fn stays_in_cut_marks(
 
   (every pixel: Pixel {
     if is_dropped(picture, rows, pixel) {
-      is_cut(picture, tone, pixel) and has_tone(picture, tone, pixel)
+      is_in_cut_mark(picture, tone, pixel) and has_tone(picture, tone, pixel)
     }
   })
     and every pixel: Pixel {
       if to_visit.has(pixel) {
         0 <= pixel.x < picture.width
-          and (is_cut(picture, tone, pixel) or not has_tone(picture, tone, pixel))
+          and (is_in_cut_mark(picture, tone, pixel) or not has_tone(picture, tone, pixel))
       }
     }
 }
@@ -61,10 +61,10 @@ spec fn misses_nothing(
 }
 
 proof fn cut_spreads(picture: Strip, tone: Tone, pixel: Pixel) {
-  require is_cut(picture, tone, pixel)
+  require is_in_cut_mark(picture, tone, pixel)
   claim every next: Pixel {
     if has_tone(picture, tone, next) and share_a_side(next, pixel, picture.width) {
-      is_cut(picture, tone, next)
+      is_in_cut_mark(picture, tone, next)
     }
   } by {
     prove every steps: Steps {
@@ -100,7 +100,7 @@ proof fn flood_reaches(picture: Strip, tone: Tone, rows: [List<Bool>], steps: In
 proof fn flood_is_complete(picture: Strip, tone: Tone, rows: [List<Bool>]) {
   require has_stopped(picture, tone, rows)
   claim every pixel: Pixel {
-    if is_cut(picture, tone, pixel) { is_dropped(picture, rows, pixel) }
+    if is_in_cut_mark(picture, tone, pixel) { is_dropped(picture, rows, pixel) }
   }
 
   prove every steps: Steps {
@@ -159,7 +159,9 @@ proof fn path_turns(
 
 proof fn stays_cut(picture: Strip, turned: Strip, turn: Int, tone: Tone, pixel: Pixel) {
   require strip.is_turned(picture, turned, turn), is_inside(picture, pixel)
-  claim if is_cut(turned, tone, pixel) { is_cut(picture, tone, moved(picture, pixel, turn)) }
+  claim if is_in_cut_mark(turned, tone, pixel) {
+    is_in_cut_mark(picture, tone, moved(picture, pixel, turn))
+  }
 
   prove every steps: Steps {
     if reaches_edge(turned, tone, pixel, steps.count) {

@@ -12,8 +12,8 @@ pub data Mark { tone: Tone, bottom: Int, spans: List<Span> }
 pub fn Mark.area(self) -> Int { @spans.sum(span => span.pixels) }
 pub fn Mark.height(self) -> Int { @spans.size }
 
-// Whether the strip's top or bottom may have cut off part of the mark.
-pub fn Mark.is_clipped(self, strip_height: Int) -> Bool {
+// A mark is cut if it reaches the strip's top or bottom row, since there may have been more of it.
+pub fn Mark.is_cut(self, strip_height: Int) -> Bool {
   @bottom == 0 or @bottom + @height() == strip_height
 }
 
@@ -78,18 +78,16 @@ pub fn find(picture: Strip) -> List<Mark> {
   found
 }
 
-fn Mark.is_cut(self, picture: Strip, tone: Tone) -> Bool {
-  @tone == tone and @is_clipped(picture.height())
-}
-
 // The most rows that a cut mark of this tone spans, or 0 if there's none.
 pub fn tallest_cut(picture: Strip, tone: Tone) -> Int {
   claim every mark in find(picture) {
-    if mark.is_cut(picture, tone) { mark.height() <= result }
+    if mark.tone == tone and mark.is_cut(picture.height()) { mark.height() <= result }
   }
 
-  claim result == 0
-    or any mark in find(picture) { mark.is_cut(picture, tone) and mark.height() == result }
+  claim result == 0 or any mark in find(picture) {
+    mark.tone == tone and mark.is_cut(picture.height()) and mark.height() == result
+  }
 
-  find(picture).map(mark => if mark.is_cut(picture, tone) { mark.height() } else { 0 }).max() else 0
+  cut = find(picture).filter(mark => mark.tone == tone and mark.is_cut(picture.height()))
+  cut.map(mark => mark.height()).max() else 0
 }

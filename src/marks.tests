@@ -17,8 +17,8 @@ test "a span covers the gaps in its row" {
   expect dark_marks([".#.#.", ".###."])[0].spans[1] == Span { left: 1, right: 4, pixels: 2 }
 }
 
-test "marks on the top and bottom rows are clipped" {
-  expect dark_marks(["#...", "..#.", "#..."]).map(mark => mark.is_clipped(3)) == [true, false, true]
+test "marks on the top and bottom rows are cut" {
+  expect dark_marks(["#...", "..#.", "#..."]).map(mark => mark.is_cut(3)) == [true, false, true]
 }
 
 // Each mark's tone, lowest row and pixels in each row, found by joining every pair of neighbors.

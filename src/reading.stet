@@ -42,12 +42,12 @@ pub fn Reading.describe(self) -> Text {
   "{@count} {@tone.name} {texture.name}, {@listed_size()} px across{slope}, {darkness}"
 }
 
-data Sighting { tone: Tone, is_clipped: Bool, area: F64, shape: Shape? }
+data Sighting { tone: Tone, is_cut: Bool, area: F64, shape: Shape? }
 
 // A small mark that the strip's edge has cut can't be judged, so it doesn't count against a
 // texture.
 fn Sighting.is_offcut(self, usual_area: F64) -> Bool {
-  @is_clipped and @shape is none and @area <= 2.0 * usual_area
+  @is_cut and @shape is none and @area <= 2.0 * usual_area
 }
 
 // Compares the pigment in eight patches, four across and two up.
@@ -126,7 +126,7 @@ pub fn measure(picture: Strip) -> Reading? {
 
   sightings = marks.find(picture).map(mark => Sighting {
     tone: mark.tone,
-    is_clipped: mark.is_clipped(picture.height()),
+    is_cut: mark.is_cut(picture.height()),
     area: F64(mark.area()),
     shape: shapes.recognize(mark, picture.height()),
   })

@@ -65,14 +65,14 @@ fn Outline.size_as(self, texture: Texture) -> F64 {
 }
 
 // A tent or a dot has to be seen whole, since half a dot looks much like a tent.
-fn Outline.could_be(self, texture: Texture, is_clipped: Bool) -> Bool {
+fn Outline.could_be(self, texture: Texture, is_cut: Bool) -> Bool {
   match texture {
-    :tents => not is_clipped
+    :tents => not is_cut
       and @left.slope * @right.slope < 0.0
       and 33.0 <= @left.angle() <= 75.0
       and 33.0 <= @right.angle() <= 75.0
     :stripes => 25.0 <= @spine().angle() <= 65.0 and @length() >= 4.0 * @size_as(:stripes)
-    :dots => not is_clipped
+    :dots => not is_cut
       and @spine().angle() >= 75.0
       and max(@widest, @height) <= 1.35 * min(@widest, @height)
   }
@@ -115,7 +115,7 @@ pub fn recognize(mark: Mark, strip_height: Int) -> Shape? {
 
   outline = outline_of(mark)
   Texture.all
-    .filter(texture => outline.could_be(texture, mark.is_clipped(strip_height)))
+    .filter(texture => outline.could_be(texture, mark.is_cut(strip_height)))
     .map(texture => Shape {
       texture,
       fit: fit_to(texture, mark, outline),
