@@ -1,6 +1,7 @@
 // A run that survived: its plan, and what the field that grows from it measures.
 import ./copies
 import ./field { Dropped, Survivor }
+import ./fingerprints
 import ./growth { Plan }
 import ./marks
 import ./reading { Reading }
@@ -17,7 +18,7 @@ pub type Border {
   claim reading.measure(field.make(@plan, @drop)) is some(again) and identical(again, @measured)
   claim @drop is none or @drop == @measured.tone
   claim is_unbitten(@plan, @drop, @measured)
-  claim @fingerprint == copies.fingerprint(field.make(@plan, @drop))
+  claim @fingerprint == fingerprints.of(field.make(@plan, @drop))
 
 // Makes a plan's field, measures it and judges its hem. Returns none if the run goes blank or
 // solid, is nothing like any texture, or is left with a bad hem by dropping.
@@ -32,7 +33,7 @@ pub fn from_plan(plan: Plan, drop: Tone? = none) -> Border? {
   Survivor { picture, dropped } = field.make_or_discard(plan, drop) catch _ { return none }
   measured = try reading.measure(picture)
   if dropped is some(dropping) and not leaves_good_hem(dropping, measured) { return none }
-  Border { plan, drop, measured, fingerprint: copies.fingerprint(picture) }
+  Border { plan, drop, measured, fingerprint: fingerprints.of(picture) }
 }
 
 // The field's main marks have to be in the tone that was dropped, or they could still be cut. And
@@ -66,7 +67,7 @@ pub spec fn are_copies(found: Border, other: Border) -> Bool {
 pub proof fn copies_share_a_fingerprint(found: Border, other: Border) {
   claim if are_copies(found, other) { found.fingerprint == other.fingerprint }
 
-  copies.share_a_fingerprint(found.field(), other.field())
+  fingerprints.survive_turning(found.field(), other.field())
 }
 
 // Fingerprints tell nearly all other borders apart, without growing them again.

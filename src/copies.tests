@@ -1,3 +1,4 @@
+import ./fingerprints
 import ./samples { draw, sketch }
 
 test "a slid picture is a copy, but a mirror image or a change of one pixel isn't" {
@@ -14,7 +15,7 @@ test "among all small pictures, just the copies share a fingerprint" {
   for bits in 0..1 << (width * height) {
     picture = draw(width, height, (x, y) => ((bits >> (y * width + x)) & 1) == 1)
     slid = draw(width, height, (x, y) => picture.rows[y][(x + 1) % width])
-    expect fingerprint(slid) == fingerprint(picture)
-    expect is_copy(firsts.get_or_insert(fingerprint(picture), picture), picture)
+    expect fingerprints.of(slid) == fingerprints.of(picture)
+    expect is_copy(firsts.get_or_insert(fingerprints.of(picture), picture), picture)
   }
 }
