@@ -1,5 +1,4 @@
 // A run that survived: its plan, and what the field that grows from it measures.
-import ./copies
 import ./field { Dropped, Survivor }
 import ./fingerprints
 import ./growth { Plan }
@@ -19,6 +18,8 @@ pub type Border {
   claim @drop is none or @drop == @measured.tone
   claim is_unbitten(@plan, @drop, @measured)
   claim @fingerprint == fingerprints.of(field.make(@plan, @drop))
+
+pub fn Border.field(self) -> Strip { field.make(@plan, @drop) }
 
 // Makes a plan's field, measures it and judges its hem. Returns none if the run goes blank or
 // solid, is nothing like any texture, or is left with a bad hem by dropping.
@@ -51,29 +52,4 @@ pub spec fn is_unbitten(plan: Plan, drop: Tone?, measured: Reading) -> Bool {
       mark.spans.size <= 2 * measured.listed_size()
     }
   }
-}
-
-pub fn Border.field(self) -> Strip { field.make(@plan, @drop) }
-
-// Growing could run out of memory, so a proof has to ask that it returns.
-pub spec fn are_copies(found: Border, other: Border) -> Bool {
-  opaque
-
-  found.field() returns _
-    and other.field() returns _
-    and strip.are_copies(found.field(), other.field())
-}
-
-pub proof fn copies_share_a_fingerprint(found: Border, other: Border) {
-  claim if are_copies(found, other) { found.fingerprint == other.fingerprint }
-
-  fingerprints.survive_turning(found.field(), other.field())
-}
-
-// Fingerprints tell nearly all other borders apart, without growing them again.
-pub fn Border.is_copy(self, other: Border) -> Bool {
-  claim result == are_copies(self, other)
-
-  proof copies_share_a_fingerprint(self, other)
-  @fingerprint == other.fingerprint and copies.is_copy(@field(), other.field())
 }

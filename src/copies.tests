@@ -1,4 +1,3 @@
-import ./fingerprints
 import ./samples { draw, sketch }
 
 test "a slid picture is a copy, but a mirror image or a change of one pixel isn't" {

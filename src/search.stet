@@ -3,6 +3,7 @@
 import parallel
 import random
 import ./border { Border }
+import ./copies
 import ./guesses
 import ./request { Request }
 import ./strip { Tone }
@@ -59,7 +60,7 @@ fn attempt(wanted: Request, effort: Effort, number: Int) -> Border? {
 
 spec fn has_no_copies(borders: [Border]) -> Bool {
   every later in 0..borders.size {
-    every earlier in 0..later { not border.are_copies(borders[earlier], borders[later]) }
+    every earlier in 0..later { not copies.are_copies(borders[earlier], borders[later]) }
   }
 }
 
@@ -76,63 +77,9 @@ spec fn is_as_close(kept: Border, found: Border, wanted: Request) -> Bool {
 spec fn is_treated_fairly(found: Border, picked: [Border], wanted: Request, keep: Count) -> Bool {
   (any kept in picked { identical(kept, found) })
     or (any kept in picked {
-      border.are_copies(kept, found) and is_as_close(kept, found, wanted)
+      copies.are_copies(kept, found) and is_as_close(kept, found, wanted)
     })
     or (picked.size == keep and every kept in picked { is_as_close(kept, found, wanted) })
-}
-
-// The positions are in order, and no two of their borders are copies.
-spec fn are_distinct(picked: [Int], borders: [Border]) -> Bool {
-  (every kept in picked { 0 <= kept < borders.size }) and every later in 0..picked.size {
-    every earlier in 0..later {
-      picked[earlier] < picked[later]
-        and not border.are_copies(borders[picked[earlier]], borders[picked[later]])
-    }
-  }
-}
-
-// The border at this position was picked, or an earlier copy of it was.
-spec fn is_represented(at: Int, picked: [Int], borders: [Border]) -> Bool {
-  require 0 <= at < borders.size
-
-  any kept in picked {
-    kept == at or (0 <= kept < at and border.are_copies(borders[kept], borders[at]))
-  }
-}
-
-// Returns the positions of the first `keep` borders that aren't copies of earlier ones.
-fn first_distinct(borders: [Border], keep: Count) -> List<Int> {
-  claim result.size <= keep and are_distinct(result, borders)
-  claim every at in 0..borders.size {
-    is_represented(at, result, borders)
-      or (result.size == keep and every kept in result { kept < at })
-  }
-
-  var picked = List<Int>(), fingerprints = Set<u64>()
-  for at, found in borders {
-    // The claims hold of the borders so far.
-    invariant picked.size <= keep and are_distinct(picked, borders)
-    invariant every done in 0..at { is_represented(done, picked, borders) }
-
-    // So a border with a new fingerprint needn't be compared with each of a large number of picks.
-    invariant every kept in picked {
-      0 <= kept < at and fingerprints.has(borders[kept].fingerprint)
-    }
-
-    if picked.size == keep { break }
-    if fingerprints.has(found.fingerprint) and picked.any(kept => borders[kept].is_copy(found)) {
-      continue
-    }
-
-    prove every kept in picked { not border.are_copies(borders[kept], found) } by {
-      border.copies_share_a_fingerprint(borders[kept], found)
-    }
-
-    fingerprints.add(found.fingerprint)
-    picked.push(at)
-  }
-
-  picked
 }
 
 // Returns up to `keep` matches, closest first. Of any that are copies, only the first is kept.
@@ -158,12 +105,12 @@ fn closest(offered: [Border], wanted: Request, keep: Count) -> List<Border> {
     every earlier in 0..later { is_as_close(matches[earlier], matches[later], wanted) }
   }
 
-  positions = first_distinct(matches, keep)
+  positions = copies.first_distinct(matches, keep)
   picked = positions.map(at => matches[at])
   prove every at in 1..picked.size { is_as_close(picked[at - 1], picked[at], wanted) }
   prove has_no_copies(picked)
   prove every at in 0..matches.size { is_treated_fairly(matches[at], picked, wanted, keep) } by {
-    cases is_represented(at, positions, matches)
+    cases copies.is_represented(at, positions, matches)
   }
 
   prove every found in offered {

@@ -118,8 +118,3 @@ pub fn Strip.turns_into(self, other: Strip, turn: Int) -> Bool {
 
   true
 }
-
-// Sliding one round its join, by some columns or none, gives the other.
-pub spec fn are_copies(picture: Strip, other: Strip) -> Bool {
-  any turn in 0..picture.width { is_turned(picture, other, turn) }
-}
