@@ -13,6 +13,12 @@ pub spec fn are_copies(found: Border, other: Border) -> Bool {
     and any turn in 0..found.field().width { strip.is_turned(found.field(), other.field(), turn) }
 }
 
+pub spec fn has_no_copies(borders: [Border]) -> Bool {
+  every later in 0..borders.size {
+    every earlier in 0..later { not are_copies(borders[earlier], borders[later]) }
+  }
+}
+
 // Returns the positions of the first `keep` borders that aren't copies of earlier ones.
 pub fn first_distinct(borders: [Border], keep: Size) -> List<Int> {
   claim result.size <= keep and are_distinct(result, borders)

@@ -5,6 +5,7 @@ import random
 import ./border { Border }
 import ./copies
 import ./guesses
+import ./picking { is_match }
 import ./request { Request }
 import ./strip { Tone }
 
@@ -15,21 +16,9 @@ pub data Effort { seed: u64, attempts: Count, runs: Count }
 // How many of an attempt's runs are fresh guesses, before it starts to refine the best of them.
 const scouting_runs = 40
 
-fn is_match(found: Border, wanted: Request) -> Bool { found.measured.label() == wanted.texture }
-
 // Lower is better, and a border that has earned the label beats any that only has a likeness.
 fn rank(found: Border, wanted: Request) -> (Bool, Int) {
   (not is_match(found, wanted), wanted.distance(found.measured))
-}
-
-// Whether `best` is a match that's at least as close as this run, if the run is a match.
-spec fn is_no_worse(best: Border?, run: Border?, wanted: Request) -> Bool {
-  found = run else return true
-  if not is_match(found, wanted) { return true }
-
-  best is some(kept)
-    and is_match(kept, wanted)
-    and wanted.distance(kept.measured) <= wanted.distance(found.measured)
 }
 
 fn attempt(wanted: Request, effort: Effort, number: Int) -> Border? {
@@ -58,86 +47,33 @@ fn attempt(wanted: Request, effort: Effort, number: Int) -> Border? {
   best
 }
 
-spec fn has_no_copies(borders: [Border]) -> Bool {
-  every later in 0..borders.size {
-    every earlier in 0..later { not copies.are_copies(borders[earlier], borders[later]) }
-  }
+// Whether `best` is a match that's at least as close as this run, if the run is a match.
+spec fn is_no_worse(best: Border?, run: Border?, wanted: Request) -> Bool {
+  found = run else return true
+  if not is_match(found, wanted) { return true }
+
+  best is some(kept)
+    and is_match(kept, wanted)
+    and wanted.distance(kept.measured) <= wanted.distance(found.measured)
 }
 
-// Scoring can panic, so this only compares the scores that it returns.
-spec fn is_as_close(kept: Border, found: Border, wanted: Request) -> Bool {
-  opaque
-
-  not (wanted.distance(kept.measured) returns _ and wanted.distance(found.measured) returns _)
-    or wanted.distance(kept.measured) <= wanted.distance(found.measured)
-}
-
-// The match was kept, or a copy that's as close was, or all the room went to ones that are as
-// close.
-spec fn is_treated_fairly(found: Border, picked: [Border], wanted: Request, keep: Count) -> Bool {
-  (any kept in picked { identical(kept, found) })
-    or (any kept in picked {
-      copies.are_copies(kept, found) and is_as_close(kept, found, wanted)
-    })
-    or (picked.size == keep and every kept in picked { is_as_close(kept, found, wanted) })
-}
-
-// Returns up to `keep` matches, closest first. Of any that are copies, only the first is kept.
-fn closest(offered: [Border], wanted: Request, keep: Count) -> List<Border> {
-  claim result.size <= keep and has_no_copies(result)
-  claim every kept in result { is_match(kept, wanted) }
-  claim every kept in result {
-    any found in offered { identical(kept, found) }
-  }
-
-  claim every at in 1..result.size {
-    wanted.distance(result[at - 1].measured) <= wanted.distance(result[at].measured)
-  }
-
-  // No match is dropped for one that's further off.
-  claim every found in offered {
-    if is_match(found, wanted) { is_treated_fairly(found, result, wanted, keep) }
-  }
-
-  var matches = offered.filter(found => is_match(found, wanted))
-  matches.sort_by(found => wanted.distance(found.measured))
-  prove every later in 0..matches.size {
-    every earlier in 0..later { is_as_close(matches[earlier], matches[later], wanted) }
-  }
-
-  positions = copies.first_distinct(matches, keep)
-  picked = positions.map(at => matches[at])
-  prove every at in 1..picked.size { is_as_close(picked[at - 1], picked[at], wanted) }
-  prove has_no_copies(picked)
-  prove every at in 0..matches.size { is_treated_fairly(matches[at], picked, wanted, keep) } by {
-    cases copies.is_represented(at, positions, matches)
-  }
-
-  prove every found in offered {
-    if is_match(found, wanted) {
-      any at in 0..matches.size { identical(matches[at], found) }
-    }
-  }
-
-  picked
-}
-
+// Returns up to `keep` matches, closest first.
 pub fn find(wanted: Request, effort: Effort, keep: Count) -> List<Border> {
   claim every found in result { found.measured.label() == wanted.texture }
   claim every found in result { guesses.suits(found.plan, wanted) }
   claim every found in result { (found.drop is not none) == wanted.whole }
   claim result.size <= keep
-  claim has_no_copies(result)
+  claim copies.has_no_copies(result)
   claim every at in 1..result.size {
     wanted.distance(result[at - 1].measured) <= wanted.distance(result[at].measured)
   }
 
   claim every number in 0..effort.attempts {
     if attempt(wanted, effort, number) is some(found) and is_match(found, wanted) {
-      is_treated_fairly(found, result, wanted, keep)
+      picking.is_treated_fairly(found, result, wanted, keep)
     }
   }
 
   outcomes = parallel.filled_by(effort.attempts, number => attempt(wanted, effort, number))
-  closest(outcomes.filter_map(outcome => outcome), wanted, keep)
+  picking.closest(outcomes.filter_map(outcome => outcome), wanted, keep)
 }

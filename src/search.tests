@@ -101,7 +101,7 @@ test "a search gives the closest matches, less each copy of an earlier one" {
 
   expect matches.size - expected.size >= 5
   for keep in 1..=effort.attempts {
-    expect closest(matches, wanted, keep).map(found => found.plan.seed)
+    expect picking.closest(matches, wanted, keep).map(found => found.plan.seed)
       == expected.first_items(keep).map(found => found.plan.seed)
   }
 }
